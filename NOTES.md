@@ -1,0 +1,13 @@
+# Notes
+
+## Open questions
+- **Which servers?** SPEC.md names none, so the program speaks a small JSON protocol of its own. The feature server counts from zero, as BED does, and the block server from one, as GFF does. A public service would need its own version of the module that calls it.
+- **What is "equally good"?** Each block has a score, and each base goes where the highest-scoring block that covers it says. If the highest score is shared by blocks that disagree on the place or the direction, the base is tied. A tied base is unmapped, and the feature's other bases are still drawn, marked as pieces. A near tie isn't a tie.
+
+## Rules that must always hold
+1. Every base of a feature is either mapped or reported as unmapped, once, so the lengths add up exactly.
+2. A base is put exactly where its best block sends it, and is never off by one, whichever way a server counts.
+3. A feature in a flipped stretch points the other way.
+4. A feature with two equally good destinations is never quietly drawn at one of them, even if the other is outside the figure.
+5. No feature that belongs in the figure is left out.
+6. If a server fails or talks nonsense, I get an error, and not a figure that looks complete.
