@@ -22,6 +22,7 @@ pub spec fn are_best_moves(moves: Set<Move>, blocks: [Block], sequence: Str, bas
   (every block in blocks {
     if is_best(block, blocks, sequence, base) { moves.has(block.move()) }
   })
+    and moves.is_empty() == (every block in blocks { not covers(block, sequence, base) })
     and every move in moves {
       any block in blocks {
         is_best(block, blocks, sequence, base) and block.move() == move
@@ -54,7 +55,10 @@ pub fn settle(sequence: Str, span: Span, blocks: [Block]) -> List<Stretch> {
   })
 
   if nearby.all(block => block.source.span.contains(span)) {
-    return [Stretch { span, moves: top_moves(nearby) }]
+    whole = Stretch { span, moves: top_moves(nearby) }
+    prove is_settled(whole, nearby, sequence)
+    proof distant_blocks_do_not_matter(whole, blocks, nearby, sequence, span)
+    return [whole]
   }
 
   middle = span.start + span.length() / 2
@@ -88,6 +92,7 @@ proof fn distant_blocks_do_not_matter(
 }
 
 fn top_moves(blocks: [Block]) -> Set<Move> {
+  claim result.is_empty() == blocks.is_empty()
   claim every block in blocks {
     if blocks.all(rival => rival.score <= block.score) { result.has(block.move()) }
   }

@@ -1,0 +1,115 @@
+// Carries features from one edition to another, piece by piece.
+import ./blocks { Block, Landing }
+import ./genome { Region, Span }
+import ./stretches { Stretch, are_best_moves, covers, is_best, is_settled, settle, tile }
+
+// What became of a piece. One that's unaligned or tied is unmapped.
+pub type Fate = mapped(Landing) | unaligned | tied(List<Landing>)
+
+pub data Piece { source: Span, fate: Fate }
+
+// What becomes of every base of a region. It's worked out once, for all the features in it.
+pub type Atlas {
+  pub readonly region: Region,
+  pub readonly blocks: List<Block>,
+  stretches: List<Stretch>,
+}
+  claim tile(@stretches, @region.span)
+  claim every stretch in @stretches { is_settled(stretch, @blocks, @region.sequence) }
+
+// `blocks` must have every block that starts from the region, wherever it leads.
+pub fn Atlas.new(take region: Region, take blocks: List<Block>) -> Atlas {
+  claim result.region == region and result.blocks == blocks
+
+  Atlas { stretches: settle(region.sequence, region.span, blocks), region, blocks }
+}
+
+// The block and the landing agree on where this base of the piece goes, and in which direction.
+spec fn agree(block: Block, landing: Landing, piece: Span, base: Int) -> Bool {
+  landing.region.sequence == block.target.sequence
+    and landing.is_flipped == block.is_flipped
+    and landing.position(base - piece.start) == block.destination(base)
+    and landing.region.span.length() == piece.length()
+}
+
+// The piece's fate is what the blocks say of this base.
+spec fn is_faithful(piece: Piece, base: Int, blocks: [Block], sequence: Str) -> Bool {
+  match piece.fate {
+    :unaligned => every block in blocks { not covers(block, sequence, base) }
+
+    // No equally good block sends the base anywhere else.
+    :mapped(landing) => (any block in blocks { is_best(block, blocks, sequence, base) })
+      and every block in blocks {
+        if is_best(block, blocks, sequence, base) { agree(block, landing, piece.source, base) }
+      }
+
+    // There really are two destinations, and the list has all the best ones and no others.
+    :tied(landings) => landings.size >= 2
+      and landings[0] != landings[1]
+      and (every block in blocks {
+        if is_best(block, blocks, sequence, base) {
+          any landing in landings { agree(block, landing, piece.source, base) }
+        }
+      })
+      and every landing in landings {
+        any block in blocks {
+          is_best(block, blocks, sequence, base) and agree(block, landing, piece.source, base)
+        }
+      }
+  }
+}
+
+spec fn is_faithful_throughout(piece: Piece, blocks: [Block], sequence: Str) -> Bool {
+  every base in piece.source.start..piece.source.end { is_faithful(piece, base, blocks, sequence) }
+}
+
+// Returns the pieces of a feature's span, in order.
+pub fn Atlas.carry(self, span: Span) -> List<Piece> {
+  require @region.span.contains(span)
+
+  // The lengths add up exactly.
+  claim result.sum(piece => piece.source.length()) == span.length()
+
+  // No base is lost or counted twice.
+  claim every base in span.start..span.end { result.count(piece => piece.source.has(base)) == 1 }
+  claim every piece in result { is_faithful_throughout(piece, @blocks, @region.sequence) }
+
+  var pieces = List<Piece>(), done = span.start
+  var index = @stretches.partition_point(stretch => stretch.span.end <= span.start)
+  while done < span.end {
+    invariant span.start <= done <= span.end
+    invariant if done < span.end {
+      0 <= index < @stretches.size and @stretches[index].span.has(done)
+    }
+
+    invariant pieces.sum(piece => piece.source.length()) == done - span.start
+    invariant every base in span.start..span.end {
+      pieces.count(piece => piece.source.has(base)) == if base < done { 1 } else { 0 }
+    }
+
+    invariant every piece in pieces { is_faithful_throughout(piece, @blocks, @region.sequence) }
+
+    stretch = @stretches[index]
+    source = Span { start: done, end: min(stretch.span.end, span.end) }
+    pieces.push(@cut(stretch, source))
+    done = source.end
+    index += 1
+  }
+
+  pieces
+}
+
+fn Atlas.cut(self, stretch: Stretch, source: Span) -> Piece {
+  proved require stretch.span.contains(source), is_settled(stretch, @blocks, @region.sequence)
+  claim result.source == source
+  claim is_faithful_throughout(result, @blocks, @region.sequence)
+
+  landings = stretch.moves.keys().map(move => move.apply(source))
+  fate: Fate = match landings {
+    [] => :unaligned
+    [only] => :mapped(only)
+    else => :tied(landings)
+  }
+
+  Piece { source, fate }
+}
