@@ -46,6 +46,14 @@ pub fn Span.intersection(self, other: Span) -> Span? {
 // A span of one sequence, such as a chromosome or a scaffold.
 pub data Region { sequence: Text, span: Span }
 
+pub spec fn Region.has(self, sequence: Str, base: Int) -> Bool {
+  @sequence == sequence and @span.has(base)
+}
+
+pub fn Region.contains(self, other: Region) -> Bool {
+  @sequence == other.sequence and @span.contains(other.span)
+}
+
 pub fn Region.intersection(self, other: Region) -> Span? {
   if @sequence == other.sequence { @span.intersection(other.span) } else { none }
 }
