@@ -93,6 +93,10 @@ pub table Strand | sign: Str {
   unknown        | "."
 }
 
+pub fn Strand.from_sign(sign: Str) -> Strand? {
+  Strand.all.first_where(strand => strand.sign == sign)
+}
+
 pub table opposite(strand: Strand) -> Strand {
   :forward  => :backward
   :backward => :forward

@@ -1,0 +1,37 @@
+// What the two servers have in common: they answer a GET with a list, a page at a time.
+import json { Json }
+import web
+
+pub type Service { api: web.Client }
+
+// The server didn't answer, or its answer can't be trusted.
+pub data ServiceError { reason: LogLine }
+
+pub fn ServiceError.new(take reason: LogLine) -> ServiceError { ServiceError { reason } }
+
+// Every call only reads, so one that fails can be made again.
+pub fn Service.new(url: Url) -> Service {
+  retry = web.Retry { max_attempts: 3 }
+  Service { api: web.Client { site: web.site(url), timeout: 30s, retry } }
+}
+
+data Page<T> { items: List<T>, next: Text? }
+
+Page<T: Json> is Json
+
+// Returns the items of every page, or fails. `path` must already have a query.
+pub fn Service.list<T: Json + Owned>(self, path: Url) -> List<T> {
+  var items = List<T>(), tokens = Set<Text>()
+  var page = @page<T>(path)
+  loop {
+    Page { items: more, next } = take page
+    items.append(more)
+    token = next else return items
+    if not tokens.add(token) { fail ServiceError("its pages go round in a circle") }
+    page = @page<T>("{path}&page={token}")
+  }
+}
+
+fn Service.page<T: Json + Owned>(self, path: Url) -> Page<T> {
+  @api.get_json<Page<T>>(path) catch e { fail ServiceError("{e}") }
+}
