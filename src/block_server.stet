@@ -1,0 +1,57 @@
+// The server of alignment blocks. It counts from one and includes a span's end, as GFF does.
+import json { Json }
+import ./blocks { Block }
+import ./genome { Region, Span }
+import ./service { Service, ServiceError }
+
+pub data BlockServer { service: Service }
+
+// Which end of a block has to overlap the region that's asked about.
+pub type Side = from | to
+
+data Place is Json { sequence: Text, start: Int, end: Int }
+data Record is Json { from: Place, to: Place, strand: Text, score: Int }
+
+// Returns the blocks from one edition to another that overlap the region on the given side.
+pub fn BlockServer.blocks(self, from: Str, to: Str, side: Side, region: Region) -> List<Block> {
+  (sequence, first, last) = (region.sequence, region.span.first(), region.span.last())
+  records = @service.list<Record>(
+    "/blocks?from={from}&to={to}&side={side.name}&sequence={sequence}&start={first}&end={last}"
+  )
+  blocks = records.map(record => record.block())
+  for block in blocks {
+    near_end = match side {
+      :from => block.source
+      :to => block.target
+    }
+
+    if not near_end.overlaps(region) {
+      fail ServiceError("the block at {near_end} is outside the region that was asked for")
+    }
+  }
+
+  blocks
+}
+
+fn Record.block(self) -> Block {
+  (source, target) = (@from.region(), @to.region())
+  if source.span.length() != target.span.length() {
+    fail ServiceError("the block from {source} to {target} changes length")
+  }
+
+  is_flipped = match @strand {
+    "+" => false
+    "-" => true
+    else => fail ServiceError("the strand of the block from {source} isn't + or -")
+  }
+
+  Block { source, target, is_flipped, score: @score }
+}
+
+fn Place.region(self) -> Region {
+  claim if succeeds { result.span.start == @start - 1 and result.span.end == @end }
+
+  span = Span.from_one(@start, @end)
+    else fail ServiceError("a block can't run from {@start} to {@end}, counted from 1")
+  Region { sequence: @sequence, span }
+}
