@@ -1,0 +1,93 @@
+// Both servers, as they behave on a good day. They're written from the protocol, keep their data
+// counted from one, and call nothing of the program's.
+import json
+import server/scenarios { FakeResponse, PeerRequest, Peers }
+
+pub data Place { sequence: Text, first: Int, last: Int }
+pub data Gene { edition: Text, id: Text, place: Place, strand: Text }
+pub data Link { from: Place, to: Place, strand: Text, score: Int }
+
+// There's one track, "genes", and the links lead from v1 to v2.
+pub shared data FakeServers { genes: List<Gene> = [], links: List<Link> = [] }
+
+pub FakeServers is Peers {
+  fn respond(edit self, request: PeerRequest) -> FakeResponse {
+    match (request.peer, request.route) {
+      ("features", ["GET", "features"]) => features(@genes, request.query)
+      ("blocks", ["GET", "blocks"]) => blocks(@links, request.query)
+      else => FakeResponse { status: 404 }
+    }
+  }
+}
+
+pub fn FakeServers.set(edit self, take links: List<Link>, take genes: List<Gene>) {
+  @links = links
+  @genes = genes
+}
+
+pub fn gene(edition: Str, id: Str, at: Str, strand: Str = "+") -> Gene {
+  Gene { edition, id, place: place(at), strand }
+}
+
+pub fn link(from: Str, to: Str, strand: Str = "+", score: Int = 1) -> Link {
+  Link { from: place(from), to: place(to), strand, score }
+}
+
+fn place(text: Str) -> Place {
+  [sequence, first, last] =
+    text.replace("-", ":").split(':').map(part => Text(part)) else panic("not a place")
+  Place { sequence, first: number(first), last: number(last) }
+}
+
+fn number(text: Str) -> Int { text.to_int() else panic("not a number") }
+
+fn Place.meets(self, sequence: Str, first: Int, last: Int) -> Bool {
+  @sequence == sequence and @first <= last and first <= @last
+}
+
+fn features(genes: [Gene], query: Map<Text, Text>) -> FakeResponse {
+  if query["track"] != "genes" { return FakeResponse { status: 404 } }
+  found = genes.filter(each => {
+    each.edition == query["edition"]
+      and each.place.meets(query["sequence"], number(query["start"]) + 1, number(query["end"]))
+  })
+
+  page(query, found.map(each => {
+    json.object()
+      .put("id", each.id)
+      .put("sequence", each.place.sequence)
+      .put("start", each.place.first - 1)
+      .put("end", each.place.last)
+      .put("strand", each.strand)
+      .finish()
+  }))
+}
+
+fn blocks(links: [Link], query: Map<Text, Text>) -> FakeResponse {
+  if query["from"] != "v1" or query["to"] != "v2" { return FakeResponse { status: 404 } }
+  found = links.filter(each => {
+    side = if query["side"] == "from" { each.from } else { each.to }
+    side.meets(query["sequence"], number(query["start"]), number(query["end"]))
+  })
+
+  page(query, found.map(each => {
+    json.object()
+      .raw("from", each.from.json())
+      .raw("to", each.to.json())
+      .put("strand", each.strand)
+      .put("score", each.score)
+      .finish()
+  }))
+}
+
+fn Place.json(self) -> Text {
+  json.object().put("sequence", @sequence).put("start", @first).put("end", @last).finish()
+}
+
+// Pages are short, so that most tests need several.
+fn page(query: Map<Text, Text>, items: [Text]) -> FakeResponse {
+  skipped = number(query.get("page") else "0")
+  var body = json.object().raw_list("items", items[skipped..].first_items(3))
+  if skipped + 3 < items.size { body = body.put("next", "{skipped + 3}") }
+  FakeResponse { body: body.finish() }
+}
