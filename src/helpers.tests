@@ -1,9 +1,25 @@
-// Short ways to write regions and blocks in tests. Regions are counted from one.
+// Short ways to write regions, blocks and tracks in tests. Regions are counted from one.
+import ./atlas { Atlas }
 import ./blocks { Block }
-import ./genome { Region }
+import ./genome { Feature, Region, Strand }
+import ./tracks { Carried, Conversion, Source, Track }
 
 pub fn region(text: Str) -> Region { Region.read(text) else panic("not a region") }
 
 pub fn block(source: Str, target: Str, is_flipped: Bool = false, score: Int = 1) -> Block {
   Block { source: region(source), target: region(target), is_flipped, score }
+}
+
+// A track whose features are given as an id, a region and a strand.
+pub fn converted_track(blocks: List<Block>, features: [(Str, Str, Strand)]) -> Track {
+  carried = features.map(((id, place, strand)) => {
+    feature = Feature { id, region: region(place), strand }
+    Carried { feature, pieces: Atlas(feature.region, blocks).carry(feature.region.span) }
+  })
+
+  Track {
+    source: Source { track: "genes", edition: "v1" },
+    conversion: Conversion { searched: blocks.map(each => each.source), blocks },
+    features: carried,
+  }
 }

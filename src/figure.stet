@@ -1,0 +1,158 @@
+// Draws the tracks as text, one above another, on the same scale.
+import printf
+import unicode
+import ./atlas { Piece }
+import ./blocks { Block }
+import ./genome { Region, Span, Strand }
+import ./scale { Scale, Width }
+import ./tracks { Track, View }
+
+// The columns to the left of the view, where a bar that's cut off has its mark.
+const margin = 2
+const cut_off = "~"
+
+const key = """
+  Key  > forward   < reverse   = no direction   ~ runs off the edge   [2/3] piece 2 of 3
+       Blocks: - same direction   x flipped   blank: nothing lands here
+  """
+
+table glyph(strand: Strand) -> Str {
+  :forward  => ">"
+  :backward => "<"
+  :unknown  => "="
+}
+
+pub fn draw(view: View, tracks: [Track], width: Width) -> List<Text> {
+  scale = Scale(view.region.span, width)
+  (numbers, ticks) = scale.ruler()
+  per_column = scale.bases_per_column.with_noun("base", "bases")
+  var lines: List<Text> = [
+    "{view.region} in {view.edition}, {per_column} to a column",
+    "",
+    indent(numbers),
+    indent(ticks),
+  ]
+  for track in tracks {
+    lines.append(["", "{track.source}"])
+    if track.conversion is some(conversion) {
+      lines.push(indent(block_row(conversion.blocks, view.region, scale)) + "  blocks")
+    }
+
+    bars = bars_of(track, view.region, scale)
+    lines.append(if bars.is_empty() { [indent("(nothing to draw)")] } else { stack(bars) })
+  }
+
+  lines + [""] + key.lines().map(line => Text(line))
+}
+
+fn indent(line: Str) -> Text { " ".repeat(margin) + line }
+
+// Shows where the other edition lands, so that an empty stretch isn't mistaken for one without
+// genes. A flip wins a column that it shares.
+fn block_row(blocks: [Block], view: Region, scale: Scale) -> Text {
+  var cells = List.filled(scale.columns(), " "[..])
+  for block in blocks {
+    seen = block.target.intersection(view) else continue
+    for column in scale.column(seen.start)..=scale.column(seen.end - 1) {
+      if block.is_flipped {
+        cells[column] = "x"
+      } else if cells[column] == " " {
+        cells[column] = "-"
+      }
+    }
+  }
+
+  cells.join("")
+}
+
+// Returns the bases of the view that the piece is drawn on, if it's drawn.
+pub fn drawn_span(piece: Piece, view: Region) -> Span? {
+  // A tied or unaligned piece is never drawn, and a mapped one is drawn just where it landed.
+  claim every base: Int {
+    (result is some(span) and span.has(base))
+      == (piece.fate is :mapped(landing)
+        and landing.region.has(view.sequence, base)
+        and view.span.has(base))
+  }
+
+  :mapped(landing) = piece.fate else return none
+  landing.region.intersection(view)
+}
+
+// Text that starts at a column of the page.
+data Placed { column: Int, text: Text }
+
+fn Placed.end(self) -> Int { @column + unicode.display_width(@text) }
+
+// A piece of a feature, with its label below it.
+data Bar { body: Placed, label: Placed }
+
+fn Bar.start(self) -> Int { min(@body.column, @label.column) }
+
+fn bars_of(track: Track, view: Region, scale: Scale) -> List<Bar> {
+  var bars = List<Bar>()
+  for carried in track.features {
+    name = printf.replace_control_chars(carried.feature.id)
+    for index, piece in carried.pieces {
+      seen = drawn_span(piece, view) else continue
+      :mapped(landing) = piece.fate else panic("only a mapped piece is drawn")
+      label = if carried.pieces.size == 1 {
+        name
+      } else {
+        "{name}[{index + 1}/{carried.pieces.size}]"
+      }
+
+      bars.push(
+        bar(landing.region.span, seen, landing.strand(carried.feature.strand), label, scale)
+      )
+    }
+  }
+
+  bars
+}
+
+fn bar(whole: Span, seen: Span, strand: Strand, take label: Text, scale: Scale) -> Bar {
+  (first, last) = (scale.column(seen.start), scale.column(seen.end - 1))
+  before = if whole.start < seen.start { cut_off } else { "" }
+  after = if whole.end > seen.end { cut_off } else { "" }
+  body = "{before}{glyph(strand).repeat(last - first + 1)}{after}"
+
+  // A label moves left to stay inside the figure, if it can.
+  label_column = min(first, max(scale.columns() - unicode.display_width(label), 0))
+  Bar {
+    body: Placed { column: margin + first - before.size, text: body },
+    label: Placed { column: margin + label_column, text: label },
+  }
+}
+
+// Bars that don't touch, from left to right. `end` is the first column that none of them uses.
+data Lane { bars: List<Bar>, end: Int }
+
+// Puts each bar in the first lane that has room for it and its label, so that none hides another.
+fn stack(bars: [Bar]) -> List<Text> {
+  var lanes = List<Lane>()
+  for bar in bars.sorted_by(bar => bar.start()) {
+    end = max(bar.body.end(), bar.label.end())
+    if edit lanes.first_where(lane => lane.end < bar.start()) is some(lane) {
+      lane.bars.push(bar)
+      lane.end = end
+    } else {
+      lanes.push(Lane { bars: [bar], end })
+    }
+  }
+
+  lanes.flat_map(lane => [
+    row(lane.bars.map(bar => bar.body)),
+    row(lane.bars.map(bar => bar.label)),
+  ])
+}
+
+fn row(items: [Placed]) -> Text {
+  var line = "", end = 0
+  for item in items {
+    line.add(" ".repeat(item.column - end) + item.text)
+    end = item.end()
+  }
+
+  line
+}
