@@ -1,0 +1,43 @@
+import ./blocks { Block }
+import ./helpers { block, converted_track, region }
+
+fn report_on(blocks: List<Block>, features: [(Str, Str, Strand)]) -> Text {
+  describe(converted_track(blocks, features), region("b:1-100")).join("\n")
+}
+
+test "a feature that's drawn whole is only counted" {
+  expect report_on([block("a:1-10", "b:1-10", true)], [("g", "a:3-3", :forward)]) == """
+    genes@v1: 1 feature, 1 base = 1 mapped + 0 unmapped
+      searched a:1-10
+    """
+}
+
+test "each piece is listed with its length and what became of it" {
+  blocks = [block("a:1-30", "b:1-30", true), block("a:21-30", "c:1-10")]
+  expect report_on(blocks, [("g", "a:11-1030", :forward)]) == """
+    genes@v1: 1 feature, 1,020 bases = 10 mapped + 1,010 unmapped
+      searched a:1-30
+      searched a:21-30
+
+      g a:11-1,030 (+): 1,020 bases = 10 mapped + 1,010 unmapped
+        1/3  a:11-20        10  to b:11-20 (-), flipped
+        2/3  a:21-30        10  unmapped: 2 equally good destinations
+                                  b:1-10 (-), flipped
+                                  c:1-10 (+), outside the figure
+        3/3  a:31-1,030  1,000  unmapped: no block covers it
+    """
+}
+
+test "a feature that went somewhere else is listed" {
+  expect report_on([block("a:1-10", "b:101-110")], [("g", "a:1-10", :backward)])
+    .ends_with("1/1  a:1-10  10  to b:101-110 (-), outside the figure")
+}
+
+test "a view that no block leads into says so" {
+  expect report_on([], []).ends_with("nothing searched: no block leads into the figure")
+}
+
+test "a total may be larger than an Int" {
+  features = List.filled(2000, ("g"[..], "a:1-9000000000000000"[..], Strand.forward))
+  expect report_on([], features).contains("18,000,000,000,000,000,000 bases = 0 mapped")
+}
