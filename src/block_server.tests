@@ -2,7 +2,12 @@ import web
 import ./helpers { block, region }
 
 fn ask(side: Side, place: Str) -> List<Block> {
-  BlockServer { service: Service("https://blocks.example") }.blocks("v1", "v2", side, region(place))
+  BlockServer { service: Service("the block server", "https://blocks.example") }.blocks(
+    "v1",
+    "v2",
+    side,
+    region(place),
+  )
 }
 
 // A page with one block, which leads to b:21-30.

@@ -2,7 +2,7 @@ import web
 import ./helpers { region }
 
 fn ask() -> List<Feature> {
-  server = FeatureServer { service: Service("https://features.example") }
+  server = FeatureServer { service: Service("the feature server", "https://features.example") }
   server.features("v1", "genes & more", region("a:1-100"))
 }
 

@@ -2,7 +2,7 @@
 import json { Json }
 import web
 
-pub type Service { api: web.Client }
+pub type Service { name: LogLine, api: web.Client }
 
 // The server didn't answer, or its answer can't be trusted.
 pub data ServiceError { reason: LogLine }
@@ -10,9 +10,9 @@ pub data ServiceError { reason: LogLine }
 pub fn ServiceError.new(take reason: LogLine) -> ServiceError { ServiceError { reason } }
 
 // Every call only reads, so one that fails can be made again.
-pub fn Service.new(url: Url) -> Service {
+pub fn Service.new(take name: LogLine, url: Url) -> Service {
   retry = web.Retry { max_attempts: 3 }
-  Service { api: web.Client { site: web.site(url), timeout: 30s, retry } }
+  Service { name, api: web.Client { site: web.site(url), timeout: 30s, retry } }
 }
 
 data Page<T> { items: List<T>, next: Text? }
@@ -27,11 +27,11 @@ pub fn Service.list<T: Json + Owned>(self, path: Url) -> List<T> {
     Page { items: more, next } = take page
     items.append(more)
     token = next else return items
-    if not tokens.add(token) { fail ServiceError("its pages go round in a circle") }
+    if not tokens.add(token) { fail ServiceError("{@name}'s pages go round in a circle") }
     page = @page<T>("{path}&page={token}")
   }
 }
 
 fn Service.page<T: Json + Owned>(self, path: Url) -> Page<T> {
-  @api.get_json<Page<T>>(path) catch e { fail ServiceError("{e}") }
+  @api.get_json<Page<T>>(path) catch e { fail ServiceError("the call to {@name} failed: {e}") }
 }

@@ -21,7 +21,7 @@ pub Source is Shown {
 }
 
 pub Source is FromText {
-  misfit = "must be TRACK@EDITION, as in genes@v1"
+  misfit = "must name a track and an edition, as in genes@v1"
 
   fn read(text: Str) -> Source? {
     (track, some(edition)) = text.cut_last('@') else return none

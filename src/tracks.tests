@@ -10,8 +10,8 @@ with Peers = FakeServers {}
 // Prints a line for each feature that's gathered for b:101-200 of v2, with its pieces' fates.
 fn print_track() -> u8 {
   track = {
-    features = Service(settings.url("FEATURES_URL") else return 2)
-    blocks = Service(settings.url("BLOCKS_URL") else return 2)
+    features = Service("the feature server", settings.url("FEATURES_URL") else return 2)
+    blocks = Service("the block server", settings.url("BLOCKS_URL") else return 2)
     Servers {
       features: FeatureServer { service: features },
       blocks: BlockServer { service: blocks },

@@ -1,0 +1,159 @@
+// These tests run the real main against fakes of both servers.
+import server/scenarios {
+  Behavior, Peers, checkpoint, peer_address, run_command, set_peer, set_peer_behavior,
+}
+import ./fake_servers { FakeServers, gene, link }
+
+with scenarios
+with Peers = FakeServers {}
+
+fn with_servers(scene: fn()) {
+  variables: [Str] = [
+    "FEATURES_URL={peer_address("features")}",
+    "BLOCKS_URL={peer_address("blocks")}",
+  ]
+  scenarios.run(main, autostart: false, settings: variables, scene)
+}
+
+// ## One figure with a bit of everything
+
+const command = "--edition v2 --width 30 b:101-400 genes@v2 genes@v1"
+
+fn stock_servers() {
+  links = [
+    link("a:1-100", "b:101-200"),
+    link("a:121-220", "b:201-300", "-"),
+    link("a:221-300", "b:321-400"),
+    link("a:251-300", "c:1-50"),
+  ]
+  Peers.set(links, [
+    gene("v2", "same", "b:111-150"),
+    gene("v1", "same", "a:11-50"),
+    gene("v1", "torn", "a:81-150"),
+    gene("v1", "turned", "a:181-220"),
+    gene("v1", "twin", "a:261-290", "-"),
+  ])
+}
+
+const whole_output = """
+  b:101-400 in v2, 10 bases to a column
+
+             200       300
+    .........|.........|..........
+
+  genes@v2
+     >>>>
+     same
+
+  genes@v1
+    ----------xxxxxxxxxx  --------  blocks
+     >>>>   >>
+     same   torn[1/3]
+              <<<<   <<<
+              turned torn[3/3]
+
+  Key  > forward   < reverse   = no direction   ~ runs off the edge   [2/3] piece 2 of 3
+       Blocks: - same direction   x flipped   blank: nothing lands here
+
+  genes@v2: 1 feature, 40 bases = 40 mapped + 0 unmapped
+
+  genes@v1: 4 features, 180 bases = 130 mapped + 50 unmapped
+    searched a:1-300
+
+    torn a:81-150 (+): 70 bases = 50 mapped + 20 unmapped
+      1/3  a:81-100   20  to b:181-200 (+)
+      2/3  a:101-120  20  unmapped: no block covers it
+      3/3  a:121-150  30  to b:271-300 (-), flipped
+
+    twin a:261-290 (-): 30 bases = 0 mapped + 30 unmapped
+      1/1  a:261-290  30  unmapped: 2 equally good destinations
+                            b:361-390 (-)
+                            c:11-40 (-), outside the figure
+
+  """
+
+test "two editions are drawn in one figure, and the awkward features are listed" {
+  stock_servers()
+  with_servers(() => {
+    run = run_command(command)
+    expect run.stdout == whole_output
+    expect run.exit_code == 0 and run.stderr == ""
+  })
+}
+
+test "--max-gap decides whether a dropped gene is looked for" {
+  links = [link("a:1-10", "b:1-10"), link("a:111-120", "b:11-20")]
+  Peers.set(links, [gene("v1", "dropped", "a:51-60")])
+  with_servers(() => {
+    expect not run_command("-e v2 b:1-20 genes@v1").stdout.contains("dropped")
+    expect run_command("-e v2 b:1-20 genes@v1 --max-gap 100").stdout.contains("dropped")
+  })
+}
+
+test "a server's names can't send commands to the terminal or forge a line" {
+  Peers.set([link("a\n:1-10", "b:1-10")], [gene("v1", "\u{1b}[2J\n", "a\n:6-15")])
+  with_servers(() => {
+    output = run_command("-e v2 b:1-20 genes@v1").stdout
+    expect output.contains("\u{fffd}[2J\u{fffd} a\u{fffd}:6-15") and not output.has('\u{1b}')
+  })
+}
+
+// ## Failures
+
+test "a wrong command line or setting exits with 2, and asks the servers nothing" {
+  with_servers(() => {
+    since = checkpoint()
+    run = run_command(
+      each(
+        "b:1-10 genes@v1",
+        "-e v2 b:0-10 genes@v1",
+        "-e v2 b:1-10",
+        "-e v2 b:1-10 genes",
+        "-e v2 -w 0 b:1-10 genes@v1",
+        "BLOCKS_URL=nowhere {command}",
+        "FEATURES_URL= {command}",
+      )
+    )
+    expect run.exit_code == 2 and run.stdout == "" and since.outgoing_calls("GET").is_empty()
+  })
+}
+
+test "a track or an edition that a server doesn't know is an error, even after a good track" {
+  stock_servers()
+  with_servers(() => {
+    (source, server) = each(("typo@v1", "the feature server"), ("genes@v0", "the block server"))
+    run = run_command("{command} {source}")
+    expect run.exit_code == 1 and run.stdout == ""
+    expect run.stderr.contains(source) and run.stderr.contains(server)
+  })
+}
+
+test "a server that's down is tried three times" {
+  with_servers(() => {
+    set_peer("blocks", :status(503))
+    since = checkpoint()
+    expect run_command(command).exit_code == 1
+    expect since.outgoing_calls("GET /blocks").size == 3
+  })
+}
+
+test "a server that hangs or doesn't send JSON gives no figure" {
+  stock_servers()
+  with_servers(() => {
+    behavior = each(Behavior { delay: 1h }, Behavior { body: "<html>" })
+    set_peer_behavior(each("features", "blocks"), behavior)
+    run = run_command(command)
+    expect run.exit_code == 1 and run.stdout == ""
+  })
+}
+
+test "whichever calls fail, there's the whole figure or none" {
+  stock_servers()
+  with_servers(() => {
+    set_peer("features", :flaky(20))
+    set_peer("blocks", :flaky(20))
+    run = simulate(only: [], () => run_command(command))
+    expect (run.exit_code, run.stdout[..]) == (0, whole_output)
+      or (run.exit_code, run.stdout[..]) == (1, "")
+  })
+}
