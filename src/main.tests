@@ -157,3 +157,63 @@ test "whichever calls fail, there's the whole figure or none" {
       or (run.exit_code, run.stdout[..]) == (1, "")
   })
 }
+
+// ## The whole figure against a model, which takes one base at a time and counts from one
+
+type Start = Int where 1 <= it <= 24
+type Extra = Int where 0 <= it <= 11
+type Score = Int where 0 <= it <= 1
+
+// A link from a to b, and a forward gene on a. Each has `extra` bases after its first.
+data LinkSketch { from: Start, to: Start, extra: Extra, is_flipped: Bool, score: Score }
+data GeneSketch { first: Start, extra: Extra }
+
+// Where the base lands and whether it's flipped, if it has just one best destination.
+fn model_landing(links: [LinkSketch], base: Int) -> (Int, Bool)? {
+  covering = links.filter(each => each.from <= base <= each.from + each.extra)
+  best = covering.filter(each => covering.all(rival => rival.score <= each.score))
+  places = best.map(each => {
+    along = base - each.from
+    (each.to + if each.is_flipped { each.extra - along } else { along }, each.is_flipped)
+  })
+
+  first = try places.first()
+  if places.all(place => place == first) { first } else { none }
+}
+
+test "each column has an arrow for each base that lands there" (
+  links: List<LinkSketch>,
+  genes: List<GeneSketch>,
+) {
+  Peers.set(
+    links.map(
+      each => link(
+        "a:{each.from}-{each.from + each.extra}",
+        "b:{each.to}-{each.to + each.extra}",
+        if each.is_flipped { "-" } else { "+" },
+        each.score,
+      )
+    ),
+    List.filled_by(genes.size, i => {
+      gene("v1", "g{i}", "a:{genes[i].first}-{genes[i].first + genes[i].extra}")
+    }),
+  )
+
+  var landings = List<(Int, Bool)>()
+  for each in genes {
+    for base in each.first..=each.first + each.extra {
+      if model_landing(links, base) is some(landing) { landings.push(landing) }
+    }
+  }
+
+  with_servers(() => {
+    run = run_command("-e v2 b:6-20 genes@v1 --max-gap 0")
+    expect run.exit_code == 0
+    rows = run.stdout.cut_text("Key").0.lines()
+    for base in 6..=20 {
+      column = 2 + base - 6
+      expect rows.count(row => row.get(column) == '>') == landings.count(at => at == (base, false))
+      expect rows.count(row => row.get(column) == '<') == landings.count(at => at == (base, true))
+    }
+  })
+}
