@@ -11,3 +11,15 @@
 4. A feature with two equally good destinations is never quietly drawn at one of them, even if the other is outside the figure.
 5. No feature that belongs in the figure is left out.
 6. If a server fails or talks nonsense, I get an error, and not a figure that looks complete.
+
+## Other rules that a user would notice
+- Blocks that send a base to the same place in the same direction count as one, so they neither tie nor split a feature.
+- A base whose best destination is outside the figure counts as mapped. It isn't drawn at a worse one inside.
+- A feature is listed unless it's in one piece and at least partly drawn. Pieces are numbered from the low end of the feature's own edition.
+- A track's totals count whole features, including what runs off the figure.
+- A feature that's wholly in a stretch that wasn't searched isn't mentioned. The report names the regions that were.
+- Features with the same id, place and strand are one feature.
+- A column stands for a whole number of bases, so a figure may be narrower than `--width`. Where a flipped block shares a column, the row of blocks shows the flip.
+- Names of sequences are compared exactly. A feature or block outside the region that was asked for is an error, and so is one with no bases, or with a position above 2^53 - 1.
+- A call gets 30 seconds and three tries, a page may be up to 16 MiB, and a server gets at most four calls at once.
+- Control characters in a server's names are shown as U+FFFD.
