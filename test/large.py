@@ -1,0 +1,35 @@
+#!/usr/bin/env python3
+# Draws a whole chromosome as large as wheat's: 100,000 blocks, 50,000 genes, one feature that
+# spans them all, and a repeat with 2,000 equally good copies. The totals are known in advance.
+import os
+import pathlib
+import subprocess
+import sys
+
+BLOCKS, STEP, ALIGNED, COPIES = 100_000, 8000, 7000, 2000
+LENGTH = BLOCKS * STEP
+
+with open("blocks.tsv", "w") as blocks:
+    for i in range(BLOCKS):
+        old, new, strand = i * STEP, i * ALIGNED, "-" if i % 3 == 0 else "+"
+        print("v1", "a", old + 1, old + ALIGNED, "v2", "b", new + 1, new + ALIGNED, strand, 5, sep="\t", file=blocks)
+    for i in range(COPIES):
+        print("v1", "a", 1, 100, "v2", f"copy{i}", 1, 100, "+", 5, sep="\t", file=blocks)
+
+with open("features.bed", "w") as features:
+    print("a", 0, LENGTH, "chromosome", 0, ".", "v1", "genes", sep="\t", file=features)
+    for i in range(0, BLOCKS, 2):  # Each gene has 500 bases on each side of a gap of 1,000.
+        start = i * STEP + ALIGNED - 500
+        print("a", start, start + 2000, f"gene{i}", 0, "+", "v1", "genes", sep="\t", file=features)
+
+servers = pathlib.Path(__file__).resolve().parent.parent / "demo/servers.py"
+command = [os.environ["PROGRAM"], "--edition", "v2", f"b:1-{BLOCKS * ALIGNED}", "genes@v1"]
+output = subprocess.run([sys.executable, servers, "features.bed", "blocks.tsv", *command],
+                        check=True, stdout=subprocess.PIPE, text=True).stdout
+
+genes = BLOCKS // 2
+total = LENGTH + genes * 2000
+mapped = BLOCKS * ALIGNED - 100 + genes * 1000
+assert f"{total:,} bases = {mapped:,} mapped + {total - mapped:,} unmapped" in output
+assert f"unmapped: {COPIES + 1} equally good destinations" in output
+assert output.count("[3/3]") == genes
