@@ -72,7 +72,20 @@ pub fn settle(sequence: Str, span: Span, blocks: [Block]) -> List<Stretch> {
     distant_blocks_do_not_matter(stretch, blocks, nearby, sequence, span)
   }
 
+  proof seam_can_close(left[left.size - 1], right[0], blocks, sequence)
   join(left, right)
+}
+
+proof fn seam_can_close(left: Stretch, right: Stretch, blocks: [Block], sequence: Str) {
+  require is_settled(left, blocks, sequence), is_settled(right, blocks, sequence)
+  require left.span.end == right.span.start
+  claim if left.moves == right.moves {
+    is_settled(
+      Stretch { ..left, span: Span { start: left.span.start, end: right.span.end } },
+      blocks,
+      sequence,
+    )
+  }
 }
 
 proof fn distant_blocks_do_not_matter(
