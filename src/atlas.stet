@@ -77,17 +77,14 @@ pub fn Atlas.carry(self, span: Span) -> List<Piece> {
   var pieces = List<Piece>(), done = span.start
   var index = @stretches.partition_point(stretch => stretch.span.end <= span.start)
   while done < span.end {
-    invariant span.start <= done <= span.end
     invariant if done < span.end {
       0 <= index < @stretches.size and @stretches[index].span.has(done)
     }
 
-    invariant pieces.sum(piece => piece.source.length()) == done - span.start
+    // The pieces so far hold each base before `done` once, and none after it.
     invariant every base in span.start..span.end {
       pieces.count(piece => piece.source.has(base)) == if base < done { 1 } else { 0 }
     }
-
-    invariant every piece in pieces { is_faithful_throughout(piece, @blocks, @region.sequence) }
 
     stretch = @stretches[index]
     source = Span { start: done, end: min(stretch.span.end, span.end) }

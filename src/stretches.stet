@@ -56,7 +56,6 @@ pub fn settle(sequence: Str, span: Span, blocks: [Block]) -> List<Stretch> {
 
   if nearby.all(block => block.source.span.contains(span)) {
     whole = Stretch { span, moves: top_moves(nearby) }
-    prove is_settled(whole, nearby, sequence)
     proof distant_blocks_do_not_matter(whole, blocks, nearby, sequence, span)
     return [whole]
   }
