@@ -1,5 +1,5 @@
-// Both servers, as they behave on a good day. They're written from the protocol, keep their data
-// counted from one, and call nothing of the program's.
+// Both servers, as they behave on a good day unless a test gives them a lapse. They're written from
+// the protocol, keep their data counted from one, and call nothing of the program's.
 import json
 import server/scenarios { FakeResponse, PeerRequest, Peers }
 
@@ -7,18 +7,61 @@ pub data Place { sequence: Text, first: Int, last: Int }
 pub data Gene { edition: Text, id: Text, place: Place, strand: Text }
 pub data Link { from: Place, to: Place, strand: Text, score: Int }
 
+// The items at these indexes are left out of one answer. It's to a question that has `asking` in
+// its query, after `after` such questions have been answered in full.
+pub data Lapse { asking: List<(Text, Text)>, after: Int = 0, items: List<Int> }
+
 // There's one track, "genes", and the links lead from v1 to v2.
-pub shared data FakeServers { genes: List<Gene> = [], links: List<Link> = [] }
+pub shared data FakeServers {
+  genes: List<Gene> = [],
+  links: List<Link> = [],
+  lapse: Lapse? = none,
+
+  // The answers that are being read, by their page tokens.
+  unread: List<List<Text>> = [],
+
+  // The items that were left out, as JSON.
+  withheld: Set<Text> = Set(),
+}
 
 pub FakeServers is Peers {
   fn respond(edit self, request: PeerRequest) -> FakeResponse {
-    match (request.peer, request.route) {
+    if request.query.get("page") is some(token) { return @page(@unread[number(token)]) }
+    found = match (request.peer, request.route) {
       ("features", ["GET", "features"]) => features(@genes, request.query)
       ("blocks", ["GET", "blocks"]) => blocks(@links, request.query)
-      else => FakeResponse { status: 404 }
+      else => none
     }
+
+    var items = found else return FakeResponse { status: 404 }
+    if edit @lapse is some(lapse) and lapse.asking.all(((k, v)) => request.query.get(k) == v) {
+      if lapse.after == 0 {
+        for at, item in items {
+          if lapse.items.has(at) { @withheld.add(item) }
+        }
+
+        items.retain(item => not @withheld.has(item))
+      }
+
+      lapse.after -= 1
+    }
+
+    @page(items)
   }
 }
+
+// Pages are short, so that most tests need several.
+fn FakeServers.page(edit self, items: [Text]) -> FakeResponse {
+  var body = json.object().raw_list("items", items.first_items(3))
+  if items.size > 3 {
+    body = body.put("next", "{@unread.size}")
+    @unread.push(copy items[3..])
+  }
+
+  FakeResponse { body: body.finish() }
+}
+
+pub fn FakeServers.set_lapse(edit self, take lapse: Lapse) { @lapse = lapse }
 
 pub fn FakeServers.set(edit self, take links: List<Link>, take genes: List<Gene>) {
   @links = links
@@ -45,14 +88,14 @@ fn Place.meets(self, sequence: Str, first: Int, last: Int) -> Bool {
   @sequence == sequence and @first <= last and first <= @last
 }
 
-fn features(genes: [Gene], query: Map<Text, Text>) -> FakeResponse {
-  if query["track"] != "genes" { return FakeResponse { status: 404 } }
+fn features(genes: [Gene], query: Map<Text, Text>) -> List<Text>? {
+  if query["track"] != "genes" { return none }
   found = genes.filter(each => {
     each.edition == query["edition"]
       and each.place.meets(query["sequence"], number(query["start"]) + 1, number(query["end"]))
   })
 
-  page(query, found.map(each => {
+  found.map(each => {
     json.object()
       .put("id", each.id)
       .put("sequence", each.place.sequence)
@@ -60,34 +103,26 @@ fn features(genes: [Gene], query: Map<Text, Text>) -> FakeResponse {
       .put("end", each.place.last)
       .put("strand", each.strand)
       .finish()
-  }))
+  })
 }
 
-fn blocks(links: [Link], query: Map<Text, Text>) -> FakeResponse {
-  if query["from"] != "v1" or query["to"] != "v2" { return FakeResponse { status: 404 } }
+fn blocks(links: [Link], query: Map<Text, Text>) -> List<Text>? {
+  if query["from"] != "v1" or query["to"] != "v2" { return none }
   found = links.filter(each => {
     side = if query["side"] == "from" { each.from } else { each.to }
     side.meets(query["sequence"], number(query["start"]), number(query["end"]))
   })
 
-  page(query, found.map(each => {
+  found.map(each => {
     json.object()
       .raw("from", each.from.json())
       .raw("to", each.to.json())
       .put("strand", each.strand)
       .put("score", each.score)
       .finish()
-  }))
+  })
 }
 
 fn Place.json(self) -> Text {
   json.object().put("sequence", @sequence).put("start", @first).put("end", @last).finish()
-}
-
-// Pages are short, so that most tests need several.
-fn page(query: Map<Text, Text>, items: [Text]) -> FakeResponse {
-  skipped = number(query.get("page") else "0")
-  var body = json.object().raw_list("items", items[skipped..].first_items(3))
-  if skipped + 3 < items.size { body = body.put("next", "{skipped + 3}") }
-  FakeResponse { body: body.finish() }
 }

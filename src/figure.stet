@@ -35,7 +35,7 @@ pub fn draw(view: View, tracks: [Track], width: Width) -> List<Text> {
   for track in tracks {
     lines.append(["", "{track.source}"])
     if track.conversion is some(conversion) {
-      lines.push(indent(block_row(conversion.blocks, view.region, scale)) + "  blocks")
+      lines.push(indent(block_row(conversion.into_view.items[0], view.region, scale)) + "  blocks")
     }
 
     bars = bars_of(track, view.region, scale)

@@ -1,4 +1,5 @@
 // Short ways to write regions, blocks and tracks in tests. Regions are counted from one.
+import ./answers { ask_about }
 import ./atlas { Atlas }
 import ./blocks { Block }
 import ./genome { Feature, Region, Strand }
@@ -19,7 +20,11 @@ pub fn converted_track(blocks: List<Block>, features: [(Str, Str, Strand)]) -> T
 
   Track {
     source: Source { track: "genes", edition: "v1" },
-    conversion: Conversion { searched: blocks.map(each => each.source), blocks },
+    conversion: Conversion {
+      searched: blocks.map(each => each.source),
+      into_view: ask_about([region("b:1-100")], _ => blocks),
+      from_features: ask_about([region("a:1-100")], _ => blocks),
+    },
     features: carried,
   }
 }

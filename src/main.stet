@@ -57,11 +57,13 @@ fn main() -> u8 {
   max_gap = options.max_gap else view.region.span.length()
   var gathered = List<Track>()
   for source in options.sources {
-    track = servers.track(source, view, max_gap) catch ServiceError(e) {
+    {
+      track = servers.track(source, view, max_gap)
+      for earlier in gathered { track.check_against(earlier) }
+      gathered.push(track)
+    } catch ServiceError(e) {
       return io.report(1, "twomaps: can't fetch {source}: {e.reason}")
     }
-
-    gathered.push(track)
   }
 
   var lines = figure.draw(view, gathered, options.width)

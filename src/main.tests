@@ -2,7 +2,7 @@
 import server/scenarios {
   Behavior, Peers, checkpoint, peer_address, run_command, set_peer, set_peer_behavior,
 }
-import ./fake_servers { FakeServers, gene, link }
+import ./fake_servers { FakeServers, Lapse, gene, link }
 
 with scenarios
 with Peers = FakeServers {}
@@ -156,6 +156,73 @@ test "whichever calls fail, there's the whole figure or none" {
     expect (run.exit_code, run.stdout[..]) == (0, whole_output)
       or (run.exit_code, run.stdout[..]) == (1, "")
   })
+}
+
+// ## Answers that disagree
+
+fn expect_refusal(arguments: Str, take lapse: Lapse, complaint: Str) {
+  Peers.set_lapse(lapse)
+  with_servers(() => {
+    run = run_command("-e v2 {arguments}")
+    expect run.exit_code == 1 and run.stdout == ""
+    expect run.stderr == "twomaps: can't fetch \"genes@v1\": {complaint}\n"
+  })
+}
+
+test "a block that's sent for the figure and not for the gene is an error" {
+  Peers.set(
+    [link("a:1-100", "c:101-200", score: 5), link("a:1-100", "c:201-300", score: 5)],
+    [gene("v1", "g", "a:11-40")],
+  )
+  (first, target) = each((1, "c:201-300"), (0, "c:101-200"))  // The rival is left out, or both are.
+  expect_refusal(
+    "c:101-300 genes@v1",
+    Lapse { asking: [("side", "from")], items: [first, 1] },
+    "the block server sent the block from a:1-100 to {target}, but not for a:1-100",
+  )
+}
+
+test "a block into the figure that's only sent for a gene is an error, as its genes were missed" {
+  Peers.set(
+    [link("a:1-100", "c:101-200"), link("a:101-200", "c:201-300")],
+    [gene("v1", "found", "a:91-110"), gene("v1", "missed", "a:151-160")],
+  )
+  expect_refusal(
+    "c:101-300 genes@v1",
+    Lapse { asking: [("side", "to")], items: [1] },
+    "the block server sent the block from a:101-200 to c:201-300, but not for c:101-300",
+  )
+}
+
+test "a rival outside the figure that's sent for one gene and not for another is an error" {
+  Peers.set(
+    [link("a:1-10", "c:1-10"), link("a:91-100", "c:11-20"), link("a:1-100", "d:1-100")],
+    [gene("v1", "left", "a:1-5"), gene("v1", "right", "a:96-100")],
+  )
+  (start, end) = each(("1", "10"), ("91", "100"))
+  expect_refusal(
+    "c:1-20 genes@v1",
+    Lapse { asking: [("side", "from"), ("start", start)], items: [1] },
+    "the block server sent the block from a:1-100 to d:1-100, but not for a:{start}-{end}",
+  )
+}
+
+test "a rival that's sent for one track and not for another is an error" {
+  Peers.set([link("a:1-10", "c:1-10"), link("a:1-10", "d:1-10")], [gene("v1", "g", "a:1-5")])
+  expect_refusal(
+    "c:1-20 genes@v1 genes@v2 genes@v1",
+    Lapse { asking: [("side", "from")], after: each(0, 1), items: [1] },
+    "the block server sent the block from a:1-10 to d:1-10, but not for a:1-10",
+  )
+}
+
+test "a feature that's sent for one of its regions and not for another is an error" {
+  Peers.set([link("a:1-10", "c:1-10"), link("a:91-100", "c:11-20")], [gene("v1", "g", "a:1-100")])
+  expect_refusal(
+    "c:1-20 genes@v1",
+    Lapse { asking: [("track", "genes"), ("end", "100")], items: [0] },
+    "the feature server sent the feature g, but not for a:91-100",
+  )
 }
 
 // ## The whole figure against a model, which takes one base at a time and counts from one

@@ -60,3 +60,16 @@ fn is_near(earlier: Region, later: Region, max_gap: Int) -> Bool {
 fn hull(a: Span, b: Span) -> Span {
   Span { start: min(a.start, b.start), end: max(a.end, b.end) }
 }
+
+// Returns the range of indexes of the regions that overlap `place`. They must be in order and
+// apart.
+pub fn overlapping(regions: [Region], place: Region) -> (Int, Int) {
+  (
+    regions.partition_point(region => is_before(region, place)),
+    regions.partition_point(region => not is_before(place, region)),
+  )
+}
+
+fn is_before(a: Region, b: Region) -> Bool {
+  a.sequence < b.sequence or (a.sequence == b.sequence and a.span.end <= b.span.start)
+}

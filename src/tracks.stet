@@ -1,14 +1,12 @@
 // Gathers one track of the figure from the two servers.
-import tasks
+import ./answers { Answers, Omission, ask_about }
 import ./atlas { Atlas, Piece }
-import ./block_server { BlockServer }
+import ./block_server { BlockServer, Side }
 import ./blocks { Block, Landing }
 import ./feature_server { FeatureServer }
 import ./genome { Feature, Region }
 import ./search
-
-// How many calls a server is sent at once.
-const max_calls = 4
+import ./service { ServiceError }
 
 // What the figure shows.
 pub data View { edition: Text, region: Region }
@@ -32,8 +30,13 @@ pub Source is FromText {
 // A feature as it was recorded, and what became of each piece of it in the figure's edition.
 pub data Carried { feature: Feature, pieces: List<Piece> }
 
-// The regions of another edition that were searched, and the blocks that lead into the view.
-pub data Conversion { searched: List<Region>, blocks: List<Block> }
+// The regions of another edition that were searched, the blocks that lead into the view, and those
+// that start from where the features are.
+pub data Conversion {
+  searched: List<Region>,
+  into_view: Answers<Block>,
+  from_features: Answers<Block>,
+}
 
 // A track of the figure's own edition has no conversion.
 pub data Track { source: Source, conversion: Conversion?, features: List<Carried> }
@@ -46,31 +49,69 @@ pub fn Servers.track(self, source: Source, view: View, max_gap: Int) -> Track {
     return Track { source, conversion: none, features }
   }
 
-  blocks = @blocks.blocks(source.edition, view.edition, :to, view.region)
-  searched = search.old_regions(view.region, blocks, max_gap)
-  found = @features_in(source, searched)
+  into_view = @blocks_in(source, view, :to, [view.region])
+  searched = search.old_regions(view.region, into_view.items[0], max_gap)
+  groups = group(@features_in(source, searched), searched)
 
   // The blocks so far are only those that lead into the view. A feature may reach past them, or
   // have as good a destination somewhere else, so ask again for all that start from where it is.
-  groups = tasks.map(group(found, searched), max_tasks: max_calls, ((region, features)) => {
-    atlas = Atlas(region, @blocks.blocks(source.edition, view.edition, :from, region))
-    features.map(feature => Carried { feature, pieces: atlas.carry(feature.region.span) })
-  })
+  from_features = @blocks_in(source, view, :from, groups.map(each => each.0))
+  conversion = Conversion { searched, into_view, from_features }
+  conversion.check_against(conversion)
 
-  Track {
-    source,
-    conversion: Conversion { searched, blocks },
-    features: groups.flat_map(each => each),
+  var carried = List<Carried>()
+  for at, (region, features) in groups {
+    atlas = Atlas(region, conversion.from_features.items[at])
+    for feature in features {
+      carried.push(Carried { feature, pieces: atlas.carry(feature.region.span) })
+    }
+  }
+
+  Track { source, conversion, features: carried }
+}
+
+// Tracks of one edition share their blocks, so fails if one was sent a block that the other missed.
+pub fn Track.check_against(self, other: Track) {
+  if @source.edition != other.source.edition { return }
+  if @conversion is some(ours) and other.conversion is some(theirs) {
+    ours.check_against(theirs)
+    theirs.check_against(ours)
   }
 }
 
-// Returns the features in order. One that overlaps two regions is sent twice, and kept once.
-fn Servers.features_in(self, source: Source, regions: [Region]) -> List<Feature> {
-  answers = tasks.map(regions, max_tasks: max_calls, region => {
-    @features.features(source.edition, source.track, region)
-  })
+// Fails if one of these answers lacks a block that's in one of the other's, and belongs in both.
+fn Conversion.check_against(self, other: Conversion) {
+  omission = @into_view.find_omission(other.into_view.items, block => block.target)
+    else @into_view.find_omission(other.from_features.items, block => block.target)
+    else @from_features.find_omission(other.into_view.items, block => block.source)
+    else @from_features.find_omission(other.from_features.items, block => block.source)
+  if omission is some(Omission { item, region }) {
+    fail ServiceError(
+      "the block server sent the block from {item.source} to {item.target}, but not for {region}"
+    )
+  }
+}
 
-  Set.of(answers.flat_map(answer => answer)).into_list().sorted_by(feature => {
+fn Servers.blocks_in(
+  self,
+  source: Source,
+  view: View,
+  side: Side,
+  take regions: List<Region>,
+) -> Answers<Block> {
+  ask_about(regions, region => @blocks.blocks(source.edition, view.edition, side, region))
+}
+
+// Returns the features in order. One that overlaps two regions is sent twice, and kept once.
+fn Servers.features_in(self, source: Source, take regions: List<Region>) -> List<Feature> {
+  answers = ask_about(regions, region => @features.features(source.edition, source.track, region))
+  if answers.find_omission(answers.items, feature => feature.region) is some(omission) {
+    fail ServiceError(
+      "the feature server sent the feature {omission.item.id}, but not for {omission.region}"
+    )
+  }
+
+  Set.of(answers.items.flat_map(answer => answer)).into_list().sorted_by(feature => {
     (
       feature.region.sequence[..],
       feature.region.span.start,
