@@ -4,7 +4,7 @@ import ./atlas { Atlas, Piece }
 import ./block_server { BlockServer, Side }
 import ./blocks { Block, Landing }
 import ./feature_server { FeatureServer }
-import ./genome { Feature, Region }
+import ./genome { Feature, Position, Region }
 import ./search
 import ./service { ServiceError }
 
@@ -43,7 +43,7 @@ pub data Track { source: Source, conversion: Conversion?, features: List<Carried
 
 pub data Servers { features: FeatureServer, blocks: BlockServer }
 
-pub fn Servers.track(self, source: Source, view: View, max_gap: Int) -> Track {
+pub fn Servers.track(self, source: Source, view: View, max_gap: Position) -> Track {
   if source.edition == view.edition {
     features = @features_in(source, [view.region]).map(feature => left_in_place(feature))
     return Track { source, conversion: none, features }
