@@ -9,13 +9,22 @@ const max_calls = 4
 
 // What a server sent for each of some regions.
 pub type Answers<T> { pub readonly regions: List<Region>, pub readonly items: List<List<T>> }
+  claim search.are_apart(@regions, 0) and @items.size == @regions.size
 
-// The regions must be in order and apart.
 pub fn ask_about<T: Owned, E>(
   take regions: List<Region>,
   ask: concurrent fn(Region) -> List<T> fails E,
 ) -> Answers<T> {
+  proved require search.are_apart(regions, 0)
+
   Answers { items: tasks.map(regions, max_tasks: max_calls, region => ask(region)), regions }
+}
+
+// The item is in the answer for each region that its place overlaps.
+pub spec fn Answers.has_everywhere<T: Equal>(self, item: T, place: Region) -> Bool {
+  every at, region in @regions {
+    if region.overlaps(place) { @items[at].has(item) }
+  }
 }
 
 // The item overlaps the region, and wasn't in the answer for it.
@@ -27,6 +36,18 @@ pub fn Answers.find_omission<T: Key + Copy>(
   known: [List<T>],
   place: fn(T) -> Region,
 ) -> Omission<T>? {
+  // Every omission is noticed, and nothing else is called one.
+  claim if result is none {
+    every items in known {
+      every item in items { @has_everywhere(item, place(item)) }
+    }
+  }
+
+  claim if result is some(omission) {
+    (any items in known { items.has(omission.item) })
+      and not @has_everywhere(omission.item, place(omission.item))
+  }
+
   sent = @items.map(items => Set.of(items))
   for items in known {
     for item in items {
