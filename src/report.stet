@@ -34,12 +34,22 @@ fn needs_listing(pieces: [Piece], view: Region) -> Bool {
   figure.drawn_span(only, view) is none
 }
 
+data Totals { total: i128, mapped: i128, unmapped: i128 }
+
 // The total comes from the features as they were recorded, and the other two from their pieces.
-fn balance(features: [Carried]) -> Text {
+fn add_up(features: [Carried]) -> Totals {
+  claim result.total == result.mapped + result.unmapped
+  claim result.total == features.sum(carried => carried.feature.region.span.length())
+  claim result.mapped == features.sum(carried => mapped_bases(carried.pieces))
+
   var total: i128 = 0, mapped: i128 = 0, unmapped: i128 = 0
   for carried in features {
+    invariant total == mapped + unmapped
+
     total += carried.feature.region.span.length()
-    for piece in carried.pieces {
+    for at, piece in carried.pieces {
+      invariant total == mapped + unmapped + carried.pieces[at..].sum(rest => rest.source.length())
+
       match piece.fate {
         :mapped(landing) => mapped += landing.region.span.length()
         :unaligned | :tied(_) => unmapped += piece.source.length()
@@ -47,6 +57,15 @@ fn balance(features: [Carried]) -> Text {
     }
   }
 
+  Totals { total, mapped, unmapped }
+}
+
+spec fn mapped_bases(pieces: [Piece]) -> Int {
+  pieces.sum(piece => if piece.fate is :mapped(_) { piece.source.length() } else { 0 })
+}
+
+fn balance(features: [Carried]) -> Text {
+  Totals { total, mapped, unmapped } = add_up(features)
   noun = if total == 1 { "base" } else { "bases" }
   "{"{total}".with_commas()} {noun} = {"{mapped}".with_commas()} mapped + {"{unmapped}".with_commas()} unmapped"
 }

@@ -28,7 +28,23 @@ pub Source is FromText {
 }
 
 // A feature as it was recorded, and what became of each piece of it in the figure's edition.
-pub data Carried { feature: Feature, pieces: List<Piece> }
+pub type Carried { pub readonly feature: Feature, pub readonly pieces: List<Piece> }
+  // Each base of the feature is in one piece, and there are no other bases.
+  claim @pieces.sum(piece => piece.source.length()) == @feature.region.span.length()
+  claim every base in @feature.region.span.start..@feature.region.span.end {
+    @pieces.count(piece => piece.source.has(base)) == 1
+  }
+
+  // No piece grows or shrinks as it lands.
+  claim every piece in @pieces {
+    if piece.fate is :mapped(landing) { landing.region.span.length() == piece.source.length() }
+  }
+
+pub fn Carried.through(atlas: Atlas, take feature: Feature) -> Carried {
+  proved require atlas.region.contains(feature.region)
+
+  Carried { pieces: atlas.carry(feature.region.span), feature }
+}
 
 // The regions of another edition that were searched, the blocks that lead into the view, and those
 // that start from where the features are.
@@ -77,9 +93,7 @@ pub fn Servers.track(self, source: Source, view: View, max_gap: Position) -> Tra
   var carried = List<Carried>()
   for at, Group { region, features } in groups {
     atlas = Atlas(region, conversion.from_features.items[at])
-    for feature in features {
-      carried.push(Carried { feature, pieces: atlas.carry(feature.region.span) })
-    }
+    for feature in features { carried.push(Carried.through(atlas, feature)) }
   }
 
   Track { source, conversion, features: carried }
