@@ -59,8 +59,33 @@ spec fn is_faithful(piece: Piece, base: Int, blocks: [Block], sequence: Str) -> 
   }
 }
 
-spec fn is_faithful_throughout(piece: Piece, blocks: [Block], sequence: Str) -> Bool {
+pub spec fn is_faithful_throughout(piece: Piece, blocks: [Block], sequence: Str) -> Bool {
   every base in piece.source.start..piece.source.end { is_faithful(piece, base, blocks, sequence) }
+}
+
+// `nearby` has just those of the blocks that start from the region.
+pub proof fn distant_blocks_do_not_matter(
+  pieces: [Piece],
+  blocks: [Block],
+  nearby: [Block],
+  region: Region,
+) {
+  require every block: Block {
+    nearby.has(block) == (blocks.has(block) and block.source.overlaps(region))
+  }
+
+  require every piece in pieces {
+    region.span.contains(piece.source) and is_faithful_throughout(piece, nearby, region.sequence)
+  }
+
+  claim every piece in pieces { is_faithful_throughout(piece, blocks, region.sequence) }
+
+  prove every base in region.span.start..region.span.end {
+    every block: Block {
+      (blocks.has(block) and is_best(block, blocks, region.sequence, base))
+        == (nearby.has(block) and is_best(block, nearby, region.sequence, base))
+    }
+  }
 }
 
 // Returns the pieces of a feature's span, in order.
@@ -73,6 +98,7 @@ pub fn Atlas.carry(self, span: Span) -> List<Piece> {
   // No base is lost or counted twice.
   claim every base in span.start..span.end { result.count(piece => piece.source.has(base)) == 1 }
   claim every piece in result { is_faithful_throughout(piece, @blocks, @region.sequence) }
+  claim every piece in result { span.contains(piece.source) }
 
   var pieces = List<Piece>(), done = span.start
   var index = @stretches.partition_point(stretch => stretch.span.end <= span.start)

@@ -55,3 +55,20 @@ fn Place.region(self) -> Region {
     else fail ServiceError("a block can't run from {@start} to {@end}, counted from 1")
   Region { sequence: @sequence, span }
 }
+
+// Each answer so far was just the items of this list that overlap the region that was asked about.
+pub spec fn block_server_has(blocks: [Block]) -> Bool {
+  every BlockServer.blocks(_, _, _, side, region) returned answer {
+    is_block_answer(answer, blocks, side, region)
+  }
+}
+
+pub spec fn is_block_answer(answer: [Block], blocks: [Block], side: Side, region: Region) -> Bool {
+  every block: Block {
+    answer.has(block)
+      == (blocks.has(block) and match side {
+        :from => block.source.overlaps(region)
+        :to => block.target.overlaps(region)
+      })
+  }
+}

@@ -32,3 +32,16 @@ fn Record.feature(self, asked: Region) -> Feature {
 
   Feature { id: @id, region, strand }
 }
+
+// Each answer so far was just the items of this list that overlap the region that was asked about.
+pub spec fn feature_server_has(features: [Feature]) -> Bool {
+  every FeatureServer.features(_, _, _, region) returned answer {
+    is_feature_answer(answer, features, region)
+  }
+}
+
+pub spec fn is_feature_answer(answer: [Feature], features: [Feature], region: Region) -> Bool {
+  every feature: Feature {
+    answer.has(feature) == (features.has(feature) and feature.region.overlaps(region))
+  }
+}

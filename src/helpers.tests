@@ -2,8 +2,9 @@
 import ./answers { ask_about }
 import ./atlas { Atlas }
 import ./blocks { Block }
+import ./carried { Carried }
 import ./genome { Feature, Region, Strand }
-import ./tracks { Carried, Conversion, Source, Track }
+import ./tracks { Conversion, Source, Track }
 
 pub fn region(text: Str) -> Region { Region.read(text) else panic("not a region") }
 

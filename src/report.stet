@@ -2,9 +2,10 @@
 import unicode
 import ./atlas { Piece }
 import ./blocks { Landing }
+import ./carried { Carried }
 import ./figure
 import ./genome { Feature, Region, Strand }
-import ./tracks { Carried, Track }
+import ./tracks { Track }
 
 pub fn describe(track: Track, view: Region) -> List<Text> {
   count = track.features.size.with_noun("feature", "features")

@@ -1,9 +1,9 @@
 // Gathers one track of the figure from the two servers.
 import ./answers { Answers, Omission, ask_about }
-import ./atlas { Atlas, Piece }
-import ./block_server { BlockServer, Side }
-import ./blocks { Block, Landing }
-import ./feature_server { FeatureServer }
+import ./block_server { BlockServer, Side, block_server_has, is_block_answer }
+import ./blocks { Block }
+import ./carried { Carried, are_block_answers, carry_all, group }
+import ./feature_server { FeatureServer, feature_server_has, is_feature_answer }
 import ./genome { Feature, Position, Region }
 import ./search
 import ./service { ServiceError }
@@ -25,25 +25,6 @@ pub Source is FromText {
     (track, some(edition)) = text.cut_last('@') else return none
     if track.is_empty() or edition.is_empty() { none } else { Source { track, edition } }
   }
-}
-
-// A feature as it was recorded, and what became of each piece of it in the figure's edition.
-pub type Carried { pub readonly feature: Feature, pub readonly pieces: List<Piece> }
-  // Each base of the feature is in one piece, and there are no other bases.
-  claim @pieces.sum(piece => piece.source.length()) == @feature.region.span.length()
-  claim every base in @feature.region.span.start..@feature.region.span.end {
-    @pieces.count(piece => piece.source.has(base)) == 1
-  }
-
-  // No piece grows or shrinks as it lands.
-  claim every piece in @pieces {
-    if piece.fate is :mapped(landing) { landing.region.span.length() == piece.source.length() }
-  }
-
-pub fn Carried.through(atlas: Atlas, take feature: Feature) -> Carried {
-  proved require atlas.region.contains(feature.region)
-
-  Carried { pieces: atlas.carry(feature.region.span), feature }
 }
 
 // The regions of another edition that were searched, the blocks that lead into the view, and those
@@ -74,15 +55,74 @@ pub data Track { source: Source, conversion: Conversion?, features: List<Carried
 
 pub data Servers { features: FeatureServer, blocks: BlockServer }
 
+// Some base of the feature lands in the view, or is in a short gap between two that do.
+spec fn belongs(feature: Feature, view: Region, blocks: [Block], max_gap: Int) -> Bool {
+  any base in feature.region.span.start..feature.region.span.end {
+    search.is_wanted(view, blocks, max_gap, feature.region.sequence, base)
+  }
+}
+
+spec fn Track.has(self, feature: Feature) -> Bool {
+  any carried in @features { carried.feature == feature }
+}
+
 pub fn Servers.track(self, source: Source, view: View, max_gap: Position) -> Track {
+  // The servers are only asked about this track and these editions.
+  claim before FeatureServer.features(_, edition, track, _) {
+    edition == source.edition and track == source.track
+  }
+
+  claim before BlockServer.blocks(_, from, to, _, _) {
+    from == source.edition and to == view.edition
+  }
+
+  // A feature is judged by all the blocks that the server has, wherever they lead.
+  claim every blocks: List<Block> {
+    if succeeds and source.edition != view.edition and block_server_has(blocks) {
+      every carried in result.features { carried.follows(blocks) }
+    }
+  }
+
+  // The track has every feature on the server that belongs in the figure, and no other.
+  claim every blocks: List<Block> {
+    every features: List<Feature> {
+      if succeeds
+          and source.edition != view.edition
+          and block_server_has(blocks)
+          and feature_server_has(features) {
+        every feature: Feature {
+          result.has(feature)
+            == (features.has(feature) and belongs(feature, view.region, blocks, max_gap))
+        }
+      }
+    }
+  }
+
+  // In the figure's own edition, those are the ones that overlap it, and they stay where they are.
+  claim every features: List<Feature> {
+    if succeeds and source.edition == view.edition and feature_server_has(features) {
+      every feature: Feature {
+        result.has(feature) == (features.has(feature) and feature.region.overlaps(view.region))
+      }
+    }
+  }
+
+  claim if succeeds and source.edition == view.edition {
+    every carried in result.features { carried.is_in_place() }
+  }
+
+  // No feature is counted twice.
+  claim if succeeds { result.features.all_distinct(carried => carried.feature) }
+
   if source.edition == view.edition {
-    features = @features_in(source, [view.region]).map(feature => left_in_place(feature))
+    features = @features_in(source, [view.region]).map(feature => Carried.in_place(feature))
     return Track { source, conversion: none, features }
   }
 
   into_view = @blocks_in(source, view, :to, [view.region])
   searched = search.old_regions(view.region, into_view.items[0], max_gap)
-  groups = group(@features_in(source, searched), searched)
+  found = @features_in(source, searched)
+  groups = group(found, searched)
 
   // The blocks so far are only those that lead into the view. A feature may reach past them, or
   // have as good a destination somewhere else, so ask again for all that start from where it is.
@@ -90,13 +130,29 @@ pub fn Servers.track(self, source: Source, view: View, max_gap: Position) -> Tra
   conversion = Conversion { searched, into_view, from_features }
   conversion.check_against(conversion)
 
-  var carried = List<Carried>()
-  for at, Group { region, features } in groups {
-    atlas = Atlas(region, conversion.from_features.items[at])
-    for feature in features { carried.push(Carried.through(atlas, feature)) }
+  features = carry_all(groups, conversion.from_features)
+  prove every feature: Feature {
+    features.any(carried => carried.feature == feature) == found.has(feature)
   }
 
-  Track { source, conversion, features: carried }
+  prove every blocks: List<Block> {
+    if block_server_has(blocks) {
+      every feature: Feature {
+        belongs(feature, view.region, blocks, max_gap)
+          == any region in conversion.searched { feature.region.overlaps(region) }
+      }
+    }
+  } by {
+    search_finds_what_belongs(
+      view.region,
+      blocks,
+      conversion.into_view.items[0],
+      max_gap,
+      conversion.searched,
+    )
+  }
+
+  Track { source, conversion, features }
 }
 
 // Tracks of one edition share their blocks, so fails if one was sent a block that the other missed.
@@ -137,6 +193,10 @@ fn Servers.blocks_in(
   take regions: List<Region>,
 ) -> Answers<Block> {
   proved require search.are_apart(regions, 0)
+  claim if succeeds { result.regions == regions }
+  claim every blocks: List<Block> {
+    if succeeds and block_server_has(blocks) { are_block_answers(result, blocks, side) }
+  }
 
   ask_about(regions, region => @blocks.blocks(source.edition, view.edition, side, region))
 }
@@ -144,6 +204,15 @@ fn Servers.blocks_in(
 // Returns the features in order. One that overlaps two regions is sent twice, and kept once.
 fn Servers.features_in(self, source: Source, take regions: List<Region>) -> List<Feature> {
   proved require search.are_apart(regions, 0)
+  claim if succeeds { result.all_distinct(feature => feature) }
+  claim every features: List<Feature> {
+    if succeeds and feature_server_has(features) {
+      every feature: Feature {
+        result.has(feature)
+          == (features.has(feature) and any region in regions { feature.region.overlaps(region) })
+      }
+    }
+  }
 
   answers = ask_about(regions, region => @features.features(source.edition, source.track, region))
   if answers.find_omission(answers.items, feature => feature.region) is some(omission) {
@@ -152,7 +221,22 @@ fn Servers.features_in(self, source: Source, take regions: List<Region>) -> List
     )
   }
 
-  Set.of(answers.items.flat_map(answer => answer)).into_list().sorted_by(feature => {
+  prove every features: List<Feature> {
+    if feature_server_has(features) {
+      every at, region in answers.regions { is_feature_answer(answers.items[at], features, region) }
+    }
+  }
+
+  in_order(answers.items)
+}
+
+fn in_order(answers: [List<Feature>]) -> List<Feature> {
+  claim result.all_distinct(feature => feature)
+  claim every feature: Feature {
+    result.has(feature) == any answer in answers { answer.has(feature) }
+  }
+
+  Set.of(answers.flat_map(answer => answer)).into_list().sorted_by(feature => {
     (
       feature.region.sequence[..],
       feature.region.span.start,
@@ -162,55 +246,52 @@ fn Servers.features_in(self, source: Source, take regions: List<Region>) -> List
   })
 }
 
-fn left_in_place(feature: Feature) -> Carried {
-  landing = Landing { region: feature.region, is_flipped: false }
-  Carried { feature, pieces: [Piece { source: feature.region.span, fate: :mapped(landing) }] }
-}
+// ## Lemmas
 
-// Features that are near each other, and a region that holds them all.
-data Group { region: Region, features: List<Feature> }
-
-// Widens the searched regions until they hold their features whole, and returns each that has any.
-fn group(features: [Feature], searched: [Region]) -> List<Group> {
-  // Each feature is in a group whose region holds all of it, and no other feature is in any.
-  claim every feature in features {
-    any each in result { each.features.has(feature) }
-  }
-
-  claim every each in result {
-    every feature in each.features {
-      features.has(feature) and each.region.contains(feature.region)
+proof fn search_finds_what_belongs(
+  view: Region,
+  blocks: [Block],
+  answer: [Block],
+  max_gap: Position,
+  searched: [Region],
+) {
+  require is_block_answer(answer, blocks, :to, view)
+  require every sequence: Text {
+    every base: Int {
+      search.holds(searched, sequence, base)
+        == search.is_wanted(view, answer, max_gap, sequence, base)
     }
   }
 
-  // No feature is in two groups, or twice in one.
-  claim search.are_apart(result.map(each => each.region), 0)
-  claim if features.all_distinct(feature => feature) {
-    every each in result { each.features.all_distinct(feature => feature) }
+  claim every feature: Feature {
+    belongs(feature, view, blocks, max_gap)
+      == any region in searched { feature.region.overlaps(region) }
   }
 
-  regions = search.merge(searched + features.map(feature => feature.region), 0)
-  var groups = regions.map(region => Group { region, features: [] })
-  for at, feature in features {
-    invariant groups.size == regions.size and every i, each in groups { each.region == regions[i] }
-    invariant every done in features[..at] {
-      any each in groups { each.features.has(done) }
+  prove every sequence: Text {
+    every base: Int {
+      search.reaches(view, blocks, sequence, base) == search.reaches(view, answer, sequence, base)
     }
+  }
 
-    invariant every each in groups {
-      every member in each.features {
-        features[..at].has(member) and each.region.contains(member.region)
+  prove every sequence: Text {
+    every base: Int {
+      search.holds(searched, sequence, base)
+        == search.is_wanted(view, blocks, max_gap, sequence, base)
+    }
+  }
+
+  prove every feature: Feature {
+    every region in searched {
+      if feature.region.overlaps(region) {
+        search.is_wanted(
+          view,
+          blocks,
+          max_gap,
+          feature.region.sequence,
+          max(feature.region.span.start, region.span.start),
+        )
       }
     }
-
-    invariant if features.all_distinct(one => one) {
-      every each in groups { each.features.all_distinct(one => one) }
-    }
-
-    (home, _) = search.overlapping(regions, feature.region)
-    groups[home].features.push(feature)
   }
-
-  groups.retain(each => not each.features.is_empty())
-  groups
 }
