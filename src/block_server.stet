@@ -14,6 +14,8 @@ data Record is Json { from: Place, to: Place, strand: Text, score: Int }
 
 // Returns the blocks from one edition to another that overlap the region on the given side.
 pub fn BlockServer.blocks(self, from: Str, to: Str, side: Side, region: Region) -> List<Block> {
+  claim if succeeds { Service.list never failed }
+
   (sequence, first, last) = (region.sequence, region.span.first(), region.span.last())
   records = @service.list<Record>(
     "/blocks?from={from}&to={to}&side={side.name}&sequence={sequence}&start={first}&end={last}"
@@ -65,10 +67,24 @@ pub spec fn block_server_has(blocks: [Block]) -> Bool {
 
 pub spec fn is_block_answer(answer: [Block], blocks: [Block], side: Side, region: Region) -> Bool {
   every block: Block {
-    answer.has(block)
-      == (blocks.has(block) and match side {
-        :from => block.source.overlaps(region)
-        :to => block.target.overlaps(region)
-      })
+    answer.has(block) == (blocks.has(block) and meets(block, side, region))
+  }
+}
+
+pub spec fn was_ever_sent(block: Block) -> Bool {
+  any BlockServer.blocks(_, _, _, _, _) returned answer { answer.has(block) }
+}
+
+// The block was in each answer so far that it belongs in.
+pub spec fn was_always_sent(block: Block) -> Bool {
+  every BlockServer.blocks(_, _, _, side, region) returned answer {
+    if meets(block, side, region) { answer.has(block) }
+  }
+}
+
+pub spec fn meets(block: Block, side: Side, region: Region) -> Bool {
+  match side {
+    :from => block.source.overlaps(region)
+    :to => block.target.overlaps(region)
   }
 }

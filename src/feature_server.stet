@@ -9,6 +9,8 @@ data Record is Json { id: Text, sequence: Text, start: Int, end: Int, strand: Te
 
 // Returns the track's features that overlap the region. They may reach beyond it.
 pub fn FeatureServer.features(self, edition: Str, track: Str, region: Region) -> List<Feature> {
+  claim if succeeds { Service.list never failed }
+
   (sequence, start, end) = (region.sequence, region.span.start, region.span.end)
   records = @service.list<Record>(
     "/features?edition={edition}&track={track}&sequence={sequence}&start={start}&end={end}"

@@ -44,6 +44,16 @@ fn connect() -> Servers {
 }
 
 fn main() -> u8 {
+  // Nothing is printed after a track has failed, and nothing is fetched once printing has begun.
+  claim before Console.print(_) {
+    Servers.track never failed and Track.check_against never failed
+  }
+
+  claim before Servers.track(_, _, _, _) { Console.print never called }
+  claim if result == 0 {
+    Servers.track never failed and Track.check_against never failed
+  }
+
   options = cli.read<Options>("twomaps") catch e { return cli.report(e) }
   servers = connect() catch e {
     return match e {
@@ -52,7 +62,6 @@ fn main() -> u8 {
     }
   }
 
-  // Nothing is printed until every track is complete.
   view = View { edition: options.edition, region: options.region }
   max_gap = options.max_gap else view.region.span.length()
   var gathered = List<Track>()

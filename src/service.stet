@@ -21,6 +21,8 @@ Page<T: Json> is Json
 
 // Returns the items of every page, or fails. `path` must already have a query.
 pub fn Service.list<T: Json + Owned>(self, path: Url) -> List<T> {
+  claim if succeeds { Service.page never failed }
+
   var items = List<T>(), tokens = Set<Text>()
   var page = @page<T>(path)
   loop {

@@ -1,6 +1,8 @@
 // Gathers one track of the figure from the two servers.
 import ./answers { Answers, Omission, ask_about }
-import ./block_server { BlockServer, Side, block_server_has, is_block_answer }
+import ./block_server {
+  BlockServer, Side, block_server_has, is_block_answer, was_always_sent, was_ever_sent,
+}
 import ./blocks { Block }
 import ./carried { Carried, are_block_answers, carry_all, group }
 import ./feature_server { FeatureServer, feature_server_has, is_feature_answer }
@@ -114,6 +116,26 @@ pub fn Servers.track(self, source: Source, view: View, max_gap: Position) -> Tra
   // No feature is counted twice.
   claim if succeeds { result.features.all_distinct(carried => carried.feature) }
 
+  // There's no track after a call has failed, or if a block was only sent some of the time.
+  claim if succeeds {
+    FeatureServer.features never failed and BlockServer.blocks never failed
+  }
+
+  claim if succeeds {
+    every block: Block {
+      if was_ever_sent(block) { was_always_sent(block) }
+    }
+  }
+
+  // Servers that answer every question truthfully are never refused.
+  claim every blocks: List<Block> {
+    every features: List<Feature> {
+      if fails and block_server_has(blocks) and feature_server_has(features) {
+        FeatureServer.features failed _ or BlockServer.blocks failed _
+      }
+    }
+  }
+
   if source.edition == view.edition {
     features = @features_in(source, [view.region]).map(feature => Carried.in_place(feature))
     return Track { source, conversion: none, features }
@@ -128,6 +150,10 @@ pub fn Servers.track(self, source: Source, view: View, max_gap: Position) -> Tra
   // have as good a destination somewhere else, so ask again for all that start from where it is.
   from_features = @blocks_in(source, view, :from, groups.map(each => each.region))
   conversion = Conversion { searched, into_view, from_features }
+  prove every blocks: List<Block> {
+    if block_server_has(blocks) { conversion.agrees_with(conversion) }
+  }
+
   conversion.check_against(conversion)
 
   features = carry_all(groups, conversion.from_features)
@@ -193,9 +219,18 @@ fn Servers.blocks_in(
   take regions: List<Region>,
 ) -> Answers<Block> {
   proved require search.are_apart(regions, 0)
+  claim fails == (BlockServer.blocks failed _)
   claim if succeeds { result.regions == regions }
   claim every blocks: List<Block> {
     if succeeds and block_server_has(blocks) { are_block_answers(result, blocks, side) }
+  }
+
+  claim if succeeds {
+    every BlockServer.blocks(_, _, _, asked, region) returned answer {
+      asked == side and any at in 0..result.regions.size {
+        result.regions[at] == region and result.items[at] == answer
+      }
+    }
   }
 
   ask_about(regions, region => @blocks.blocks(source.edition, view.edition, side, region))
@@ -204,6 +239,7 @@ fn Servers.blocks_in(
 // Returns the features in order. One that overlaps two regions is sent twice, and kept once.
 fn Servers.features_in(self, source: Source, take regions: List<Region>) -> List<Feature> {
   proved require search.are_apart(regions, 0)
+  claim if succeeds { FeatureServer.features never failed }
   claim if succeeds { result.all_distinct(feature => feature) }
   claim every features: List<Feature> {
     if succeeds and feature_server_has(features) {
@@ -214,17 +250,21 @@ fn Servers.features_in(self, source: Source, take regions: List<Region>) -> List
     }
   }
 
-  answers = ask_about(regions, region => @features.features(source.edition, source.track, region))
-  if answers.find_omission(answers.items, feature => feature.region) is some(omission) {
-    fail ServiceError(
-      "the feature server sent the feature {omission.item.id}, but not for {omission.region}"
-    )
+  claim every features: List<Feature> {
+    if fails and feature_server_has(features) { FeatureServer.features failed _ }
   }
 
+  answers = ask_about(regions, region => @features.features(source.edition, source.track, region))
   prove every features: List<Feature> {
     if feature_server_has(features) {
       every at, region in answers.regions { is_feature_answer(answers.items[at], features, region) }
     }
+  }
+
+  if answers.find_omission(answers.items, feature => feature.region) is some(omission) {
+    fail ServiceError(
+      "the feature server sent the feature {omission.item.id}, but not for {omission.region}"
+    )
   }
 
   in_order(answers.items)
