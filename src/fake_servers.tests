@@ -4,14 +4,14 @@ import json
 import server/scenarios { FakeResponse, PeerRequest, Peers }
 
 pub data Place { sequence: Text, first: Int, last: Int }
-pub data Gene { edition: Text, id: Text, place: Place, strand: Text }
-pub data Link { from: Place, to: Place, strand: Text, score: Int }
+pub data Gene { track: Text = "genes", edition: Text, id: Text, place: Place, strand: Text }
+pub data Link { edition: Text = "v1", from: Place, to: Place, strand: Text, score: Int }
 
 // The items at these indexes are left out of one answer. It's to a question that has `asking` in
 // its query, after `after` such questions have been answered in full.
 pub data Lapse { asking: List<(Text, Text)>, after: Int = 0, items: List<Int> }
 
-// There's one track, "genes", and the links lead from v1 to v2.
+// The tracks are "genes" and "repeats", and each link leads from v1 or v3 to v2.
 pub shared data FakeServers {
   genes: List<Gene> = [],
   links: List<Link> = [],
@@ -89,9 +89,10 @@ fn Place.meets(self, sequence: Str, first: Int, last: Int) -> Bool {
 }
 
 fn features(genes: [Gene], query: Map<Text, Text>) -> List<Text>? {
-  if query["track"] != "genes" { return none }
+  if query["track"] is not "genes" | "repeats" { return none }
   found = genes.filter(each => {
-    each.edition == query["edition"]
+    each.track == query["track"]
+      and each.edition == query["edition"]
       and each.place.meets(query["sequence"], number(query["start"]) + 1, number(query["end"]))
   })
 
@@ -107,10 +108,11 @@ fn features(genes: [Gene], query: Map<Text, Text>) -> List<Text>? {
 }
 
 fn blocks(links: [Link], query: Map<Text, Text>) -> List<Text>? {
-  if query["from"] != "v1" or query["to"] != "v2" { return none }
+  if (query["from"] is not "v1" | "v3") or query["to"] != "v2" { return none }
   found = links.filter(each => {
     side = if query["side"] == "from" { each.from } else { each.to }
-    side.meets(query["sequence"], number(query["start"]), number(query["end"]))
+    each.edition == query["from"]
+      and side.meets(query["sequence"], number(query["start"]), number(query["end"]))
   })
 
   found.map(each => {

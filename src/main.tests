@@ -3,6 +3,7 @@ import server/scenarios {
   Behavior, Peers, checkpoint, peer_address, run_command, set_peer, set_peer_behavior,
 }
 import ./fake_servers { FakeServers, Lapse, gene, link }
+import ./model { World, read_list }
 
 with scenarios
 with Peers = FakeServers {}
@@ -283,4 +284,23 @@ test "each column has an arrow for each base that lands there" (
       expect rows.count(row => row.get(column) == '<') == landings.count(at => at == (base, true))
     }
   })
+}
+
+// ## Several tracks and sequences, at any width and --max-gap, against the model in model.tests
+
+fn output_for(world: World) -> Text {
+  Peers.set(world.links, world.genes)
+  var output = ""
+  with_servers(() => {
+    run = run_command(world.command())
+    expect run.exit_code == 0 and run.stderr == ""
+    output = run.stdout
+  })
+
+  output
+}
+
+test "the list, its totals and the searched regions are the model's" (seed: u64) {
+  world = World.random(seed)
+  expect read_list(output_for(world)) == world.list()
 }

@@ -1,0 +1,284 @@
+// What the command should say, worked out a base at a time from README.md and NOTES.md. It counts
+// from one, and calls nothing of the program's.
+import random
+import ./fake_servers { Gene, Link, Place }
+
+// What the servers hold, and what the user asks for. A source is a track and its edition.
+pub data World {
+  links: List<Link>,
+  genes: List<Gene>,
+  view: Place,
+  sources: List<(Text, Text)>,
+  width: Int,
+  max_gap: Int?,
+}
+
+// ## Making one up
+
+// Everything is crowded onto some 50 bases of two sequences, so that most worlds have ties, splits
+// and gaps. Those bases are the first, or pass 1,000, or are the last that there can be.
+pub fn World.random(seed: u64) -> World {
+  var rng = random.new(seed)
+  origin = pick(edit rng, [0, 980, (1 << 53) - 51])
+  var links = List<Link>(), genes = List<Gene>()
+  for _ in 0..rng.below(14) {
+    extra = rng.below(pick(edit rng, [3, 15]))
+    link = Link {
+      edition: pick(edit rng, ["v1"[..], "v1", "v1", "v3"]),
+      from: random_place(edit rng, origin, extra),
+      to: random_place(edit rng, origin, extra),
+      strand: pick(edit rng, ["+"[..], "-"]),
+      score: rng.below(2) - 1,
+    }
+
+    links.append(if rng.below(4) == 0 { cut_up(link, rng.below(extra + 1)) } else { [link] })
+  }
+
+  sources: List<(Text, Text)> = [
+    ("genes", "v1"),
+    ("repeats", "v1"),
+    ("genes", "v2"),
+    ("genes", "v3"),
+  ]
+  for number in 0..rng.below(20) {
+    (track, edition) = pick(edit rng, sources + [sources[0]])
+    extra = rng.below(pick(edit rng, [2, 15]))
+    genes.push(Gene {
+      track,
+      edition,
+      id: "{pick(edit rng, ["g"[..], "longer"])}{number % 12}",
+      place: random_place(edit rng, origin, extra),
+      strand: pick(edit rng, ["+"[..], "-", "."]),
+    })
+
+    if rng.below(8) == 0 { genes.push(pick(edit rng, genes)) }
+  }
+
+  var asked = sources
+  rng.shuffle(edit asked)
+  first = origin + 1 + rng.below(20)
+  World {
+    links,
+    genes,
+    view: Place { sequence: "a", first, last: first + rng.below(31) },
+    sources: copy asked[rng.below(3)..],
+    width: if rng.below(3) == 0 { 80 } else { 1 + rng.below(20) },
+    max_gap: if rng.below(3) == 0 { none } else { rng.below(10) },
+  }
+}
+
+fn pick<T: Copy>(edit rng: random.Rng, choices: [T]) -> T { choices[rng.below(choices.size)] }
+
+fn random_place(edit rng: random.Rng, origin: Int, extra: Int) -> Place {
+  first = origin + 1 + rng.below(36)
+  Place { sequence: pick(edit rng, ["a"[..], "a", "a", "b"]), first, last: first + extra }
+}
+
+// The same alignment as two links, the first with `size` bases.
+fn cut_up(link: Link, size: Int) -> List<Link> {
+  if size == 0 { return [link, link] }
+  cut = link.from.first + size
+  [(link.from.first, cut - 1), (cut, link.from.last)].map(((first, last)) => {
+    (a, b) = (link.send(first).base, link.send(last).base)
+    Link {
+      ..link,
+      from: Place { ..link.from, first, last },
+      to: Place { ..link.to, first: min(a, b), last: max(a, b) },
+    }
+  })
+}
+
+pub fn World.command(self) -> Text {
+  view = "{@view.sequence}:{@view.first}-{@view.last}"
+  sources = @sources.map(((track, edition)) => "{track}@{edition}").join(" ")
+  gap = if @max_gap is some(bases) { " --max-gap {bases}" } else { "" }
+  "-e v2 -w {@width} {view} {sources}{gap}"
+}
+
+// ## Where a base goes
+
+data Spot { sequence: Text, base: Int, is_flipped: Bool }
+
+Spot is Ordered
+
+fn Place.bases(self) -> List<Int> { List.filled_by(@size(), along => @first + along) }
+fn Place.size(self) -> Int { @last - @first + 1 }
+
+fn Place.has(self, sequence: Str, base: Int) -> Bool {
+  @sequence == sequence and @first <= base <= @last
+}
+
+fn Link.send(self, base: Int) -> Spot {
+  targets = if @strand == "-" { @to.bases().reversed() } else { @to.bases() }
+  Spot { sequence: @to.sequence, base: targets[base - @from.first], is_flipped: @strand == "-" }
+}
+
+fn World.best_spots(self, edition: Str, sequence: Str, base: Int) -> List<Spot> {
+  if edition == "v2" { return [Spot { sequence, base, is_flipped: false }] }
+  covering = @links.filter(link => link.edition == edition and link.from.has(sequence, base))
+  best = covering.filter(link => covering.all(rival => rival.score <= link.score))
+  Set.of(best.map(link => link.send(base))).into_list().sorted()
+}
+
+// Bases of a gene that travel together. `spots` are the first one's best destinations.
+data Run { place: Place, spots: List<Spot> }
+
+fn Spot.moved(self, bases: Int) -> Spot {
+  Spot { ..self, base: if @is_flipped { @base - bases } else { @base + bases } }
+}
+
+fn World.runs(self, gene: Gene) -> List<Run> {
+  var runs = List<Run>()
+  for base in gene.place.bases() {
+    spots = @best_spots(gene.edition, gene.place.sequence, base)
+    if runs.last() is some(run)
+        and run.spots.map(spot => spot.moved(run.place.size())).sorted() == spots {
+      runs[runs.size - 1].place.last = base
+    } else {
+      runs.push(Run { place: Place { ..gene.place, first: base, last: base }, spots })
+    }
+  }
+
+  runs
+}
+
+fn Run.landing(self, spot: Spot) -> Place {
+  other_end = spot.moved(@place.size() - 1).base
+  Place {
+    sequence: spot.sequence,
+    first: min(spot.base, other_end),
+    last: max(spot.base, other_end),
+  }
+}
+
+fn Spot.strand(self, gene: Gene) -> Text {
+  match (gene.strand[..], @is_flipped) {
+    ("+", true) => "-"
+    ("-", true) => "+"
+    else => gene.strand
+  }
+}
+
+fn World.visible(self, place: Place) -> List<Int> {
+  place.bases().filter(base => @view.has(place.sequence, base))
+}
+
+// ## Which genes are found
+
+fn World.searched(self, edition: Str) -> List<Place> {
+  if edition == "v2" { return [@view] }
+  var reaching = List<(Text, Int)>()
+  for link in @links.filter(link => link.edition == edition) {
+    for base in link.from.bases() {
+      if @view.has(link.to.sequence, link.send(base).base) {
+        reaching.push((link.from.sequence, base))
+      }
+    }
+  }
+
+  var places = List<Place>()
+  for (sequence, base) in reaching.sorted() {
+    if places.last() is some(place)
+        and place.sequence == sequence
+        and base - place.last - 1 <= (@max_gap else @view.size()) {
+      places[places.size - 1].last = base
+    } else {
+      places.push(Place { sequence, first: base, last: base })
+    }
+  }
+
+  places
+}
+
+fn World.found(self, track: Str, edition: Str) -> List<Gene> {
+  searched = @searched(edition)
+  genes = @genes.filter(gene => {
+    gene.track == track
+      and gene.edition == edition
+      and gene.place.bases()
+        .any(base => searched.any(place => place.has(gene.place.sequence, base)))
+  })
+
+  Set.of(genes).into_list().sorted_by(gene => {
+    (gene.place.sequence[..], gene.place.first, gene.place.last, gene.id[..])
+  })
+}
+
+// ## The list
+
+// Its lines, with no blank ones, a single space between words, and a tie's destinations sorted.
+pub fn World.list(self) -> List<Text> {
+  var lines = List<Text>()
+  for (track, edition) in @sources {
+    genes = @found(track, edition)
+    plural = if genes.size == 1 { "" } else { "s" }
+    lines.push("{track}@{edition}: {genes.size} feature{plural}, {@totals(genes)}")
+    if edition != "v2" {
+      searched = @searched(edition).map(place => "searched {place.written()}")
+      lines.append(
+        if searched.is_empty() {
+          ["nothing searched: no block leads into the figure"]
+        } else {
+          searched
+        }
+      )
+    }
+
+    for gene in genes { lines.append(@entry(gene)) }
+  }
+
+  lines
+}
+
+fn Place.written(self) -> Text { "{@sequence}:{@first.with_commas()}-{@last.with_commas()}" }
+
+fn World.totals(self, genes: [Gene]) -> Text {
+  counts = genes.flat_map(gene => {
+    gene.place.bases().map(base => @best_spots(gene.edition, gene.place.sequence, base).size)
+  })
+
+  (mapped, unmapped) = (counts.count(count => count == 1), counts.count(count => count != 1))
+  plural = if counts.size == 1 { "" } else { "s" }
+  "{counts.size} base{plural} = {mapped} mapped + {unmapped} unmapped"
+}
+
+fn World.entry(self, gene: Gene) -> List<Text> {
+  runs = @runs(gene)
+  if runs is [run] and run.spots is [spot] and not @visible(run.landing(spot)).is_empty() {
+    return []
+  }
+
+  var lines: List<Text> = ["{gene.id} {gene.place.written()} ({gene.strand}): {@totals([gene])}"]
+  for at, run in runs {
+    start = "{at + 1}/{runs.size} {run.place.written()} {run.place.size()}"
+    places = run.spots.map(spot => {
+      landing = run.landing(spot)
+      flip = if spot.is_flipped { ", flipped" } else { "" }
+      outside = if @visible(landing).is_empty() { ", outside the figure" } else { "" }
+      "{landing.written()} ({spot.strand(gene)}){flip}{outside}"
+    })
+
+    match places {
+      [] => lines.push("{start} unmapped: no block covers it")
+      [only] => lines.push("{start} to {only}")
+      else => {
+        lines.push("{start} unmapped: {places.size} equally good destinations")
+        lines.append(places.sorted())
+      }
+    }
+  }
+
+  lines
+}
+
+// Puts what the command printed below its key in the same form.
+pub fn read_list(output: Str) -> List<Text> {
+  (_, some(list)) = output.cut_text("nothing lands here\n") else panic("there's no key")
+  lines =
+    list.lines().filter(line => not line.is_blank()).map(line => line.words().list().join(" "))
+  lines.chunks_by(line => is_destination(line)).flat_map(run => {
+    if is_destination(run[0]) { run.sorted() } else { copy run }
+  })
+}
+
+fn is_destination(line: Str) -> Bool { line.starts_with("a:") or line.starts_with("b:") }
