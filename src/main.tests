@@ -3,7 +3,7 @@ import server/scenarios {
   Behavior, Peers, checkpoint, peer_address, run_command, set_peer, set_peer_behavior,
 }
 import ./fake_servers { FakeServers, Lapse, gene, link }
-import ./model { World, read_list }
+import ./model { World, read_drawings, read_list, read_words }
 
 with scenarios
 with Peers = FakeServers {}
@@ -303,4 +303,49 @@ fn output_for(world: World) -> Text {
 test "the list, its totals and the searched regions are the model's" (seed: u64) {
   world = World.random(seed)
   expect read_list(output_for(world)) == world.list()
+}
+
+test "the bars, labels, edge marks and rows of blocks are the model's" (seed: u64) {
+  world = World.random(seed)
+  expect read_drawings(output_for(world)) == world.drawings()
+}
+
+test "the title gives the scale, and each tick is in the column that has its base" (seed: u64) {
+  world = World.random(seed)
+  lines = output_for(world).lines()
+  expect lines[0] == world.title()
+
+  var ticks = List.filled(world.columns().size, "."[..])
+  for number in read_words(lines[2]) {
+    base = number.text.replace(",", "").to_int() else panic("not a number")
+    expect world.columns()[number.column].has(base)
+    ticks[number.column] = "|"
+  }
+
+  expect ticks.has("|") and lines[3] == "  {ticks.join("")}"
+}
+
+// The tests above would pass without trying much if the worlds were dull.
+test "the model's worlds have a bit of everything" {
+  worlds = List.filled_by(50, seed => World.random(u64(seed)))
+  bars = worlds.flat_map(world => world.drawings()).flat_map(drawing => drawing.bars)
+  lines = worlds.flat_map(world => world.list())
+    + worlds.map(world => world.title())
+    + bars.flat_map(bar => [bar.body.text, bar.label.text])
+  for wanted in [
+    "equally good"[..],
+    "no block covers",
+    "(-), flipped",
+    "(.), flipped",
+    "outside the figure",
+    "searched b:",
+    "nothing searched",
+    "3 bases to",
+    "~<",
+    ">~",
+    "==",
+    "[2/3]",
+  ] {
+    expect lines.any(line => line.contains(wanted))
+  }
 }

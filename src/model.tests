@@ -282,3 +282,122 @@ pub fn read_list(output: Str) -> List<Text> {
 }
 
 fn is_destination(line: Str) -> Bool { line.starts_with("a:") or line.starts_with("b:") }
+
+// ## The figure
+
+// A word of the figure, and its column. The view's first column is 0.
+pub data Word { column: Int, text: Text }
+pub data Bar { body: Word, label: Word }
+
+// Which lane a bar is in is left open, so the bars are sorted.
+pub data Drawing { name: Text, blocks: Text?, bars: List<Bar> }
+
+Word is Ordered
+Bar is Ordered
+
+fn World.bases_per_column(self) -> Int {
+  var bases = 1
+  while bases * @width < @view.size() { bases += 1 }
+  bases
+}
+
+// The bases that each column stands for.
+pub fn World.columns(self) -> List<List<Int>> {
+  @view.bases().chunks(@bases_per_column()).map(chunk => copy chunk)
+}
+
+// The columns that show any of the place.
+fn World.columns_of(self, place: Place) -> List<Int> {
+  var found = List<Int>()
+  for column, bases in @columns() {
+    if place.sequence == @view.sequence and bases.any(base => place.has(place.sequence, base)) {
+      found.push(column)
+    }
+  }
+
+  found
+}
+
+pub fn World.title(self) -> Text {
+  plural = if @bases_per_column() == 1 { "" } else { "s" }
+  "{@view.written()} in v2, {@bases_per_column()} base{plural} to a column"
+}
+
+pub fn World.drawings(self) -> List<Drawing> {
+  @sources.map(((track, edition)) => Drawing {
+    name: "{track}@{edition}",
+    blocks: if edition == "v2" { none } else { @block_row(edition) },
+    bars: @found(track, edition).flat_map(gene => @bars(gene)).sorted(),
+  })
+}
+
+fn World.block_row(self, edition: Str) -> Text {
+  cells = List.filled_by(@columns().size, column => {
+    here = @links.filter(link => link.edition == edition and @columns_of(link.to).has(column))
+    if here.is_empty() { " "[..] } else if here.any(link => link.strand == "-") { "x" } else { "-" }
+  })
+
+  cells.join("")
+}
+
+fn World.bars(self, gene: Gene) -> List<Bar> {
+  runs = @runs(gene)
+  var bars = List<Bar>()
+  for at, run in runs {
+    [spot] = run.spots else continue
+    landing = run.landing(spot)
+    columns = @columns_of(landing)
+    first = columns.first() else continue
+    glyph = match spot.strand(gene)[..] {
+      "+" => ">"[..]
+      "-" => "<"
+      else => "="
+    }
+
+    var body = Word { column: first, text: glyph.repeat(columns.size) }
+    if landing.first < @view.first { body = Word { column: -1, text: "~{body.text}" } }
+    if landing.last > @view.last { body.text.add("~") }
+
+    text = if runs.size == 1 { gene.id } else { "{gene.id}[{at + 1}/{runs.size}]" }
+    var column = first
+    while column > 0 and column + text.size > @columns().size { column -= 1 }
+    bars.push(Bar { body, label: Word { column, text } })
+  }
+
+  bars
+}
+
+// Reads the tracks, which come between the ruler and the key.
+pub fn read_drawings(output: Str) -> List<Drawing> {
+  sections = output.cut_text("\n\nKey").0.split_text("\n\n").list()
+  sections[2..].map(section => {
+    lines = section.lines()
+    blocks = lines[1].strip_suffix("  blocks").map(row => Text(row[2..]))
+    lanes = lines[if blocks is none { 1 } else { 2 }..]
+    bars = if lanes == ["  (nothing to draw)"] { [] } else { read_bars(lanes) }
+    Drawing { name: lines[0], blocks, bars }
+  })
+}
+
+// A lane is a line of bars, and a line with their labels in the same order.
+fn read_bars(lanes: [Str]) -> List<Bar> {
+  expect lanes.size > 0 and lanes.size % 2 == 0
+  var bars = List<Bar>()
+  for at in 0..lanes.size by 2 {
+    (bodies, labels) = (read_words(lanes[at]), read_words(lanes[at + 1]))
+    expect bodies.size == labels.size
+    for i, body in bodies { bars.push(Bar { body, label: labels[i] }) }
+  }
+
+  bars.sorted()
+}
+
+pub fn read_words(line: Str) -> List<Word> {
+  var words = List<Word>(), column = -2
+  for text in line.split(' ') {
+    if not text.is_empty() { words.push(Word { column, text }) }
+    column += text.size + 1
+  }
+
+  words
+}
