@@ -91,6 +91,15 @@ test "--max-gap decides whether a dropped gene is looked for" {
   })
 }
 
+test "by default, a gap is searched if it's no longer than the figure" {
+  gap = each(20, 21)
+  links = [link("a:1-10", "b:1-10"), link("a:{11 + gap}-{20 + gap}", "b:11-20")]
+  Peers.set(links, [gene("v1", "dropped", "a:15-16")])
+  with_servers(() => {
+    expect run_command("-e v2 b:1-20 genes@v1").stdout.contains("dropped") == (gap == 20)
+  })
+}
+
 test "a server's names can't send commands to the terminal or forge a line" {
   Peers.set([link("a\n:1-10", "b:1-10")], [gene("v1", "\u{1b}[2J\n", "a\n:6-15")])
   with_servers(() => {
@@ -148,6 +157,26 @@ test "a server that hangs or doesn't send JSON gives no figure" {
   })
 }
 
+test "a call gets 30 seconds" {
+  Peers.set([], [gene("v2", "g", "b:1-10")])
+  with_servers(() => {
+    (delay, exit_code) = each((29s, u8(0)), (31s, 1))
+    set_peer_behavior("features", Behavior { delay })
+    expect run_command("-e v2 b:1-10 genes@v2").exit_code == exit_code
+  })
+}
+
+test "a server gets four calls at once, and no more" {
+  (regions, rounds) = each((4, 1), (5, 2))
+  Peers.set(List.filled_by(regions, i => link("s{i}:1-1", "b:{i + 1}-{i + 1}")), [])
+  with_servers(() => {
+    set_peer_behavior("features", Behavior { delay: 10s })
+    started = Clock.monotonic()
+    expect run_command("-e v2 b:1-10 genes@v1").exit_code == 0
+    expect (Clock.monotonic() - started).seconds() == rounds * 10
+  })
+}
+
 test "whichever calls fail, there's the whole figure or none" {
   stock_servers()
   with_servers(() => {
@@ -156,6 +185,21 @@ test "whichever calls fail, there's the whole figure or none" {
     run = simulate(only: [], () => run_command(command))
     expect (run.exit_code, run.stdout[..]) == (0, whole_output)
       or (run.exit_code, run.stdout[..]) == (1, "")
+  })
+}
+
+test "the order in which calls are answered makes no difference" {
+  Peers.set(
+    List.filled_by(
+      6,
+      i => link("s{i}:1-5", "b:{5 * i + 1}-{5 * i + 5}", if i % 2 == 0 { "+" } else { "-" }),
+    ),
+    List.filled_by(6, i => gene("v1", "g{i}", "s{i}:2-{i + 3}")),
+  )
+  with_servers(() => {
+    calm = run_command("-e v2 b:1-30 genes@v1")
+    expect calm.stdout.contains("6 features, 27 bases = 21 mapped + 6 unmapped")
+    expect simulate(only: [], () => run_command("-e v2 b:1-30 genes@v1")) == calm
   })
 }
 
