@@ -62,6 +62,13 @@ pub fn Region.overlaps(self, other: Region) -> Bool {
   @sequence == other.sequence and @span.overlaps(other.span)
 }
 
+// The code and its claims both use `overlaps`, so a slip in it wouldn't show in those.
+pub proof fn overlapping_is_sharing_a_base(a: Region, b: Region) {
+  claim a.overlaps(b) == any base in a.span.start..a.span.end { b.has(a.sequence, base) }
+
+  prove if a.overlaps(b) { b.has(a.sequence, max(a.span.start, b.span.start)) }
+}
+
 // A region is written as in a genome browser: chr1:1,001-2,000, counted from one.
 pub Region is Shown {
   fn text(self) -> Text {
