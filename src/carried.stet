@@ -125,11 +125,6 @@ pub fn carry_all(groups: [Group], answers: Answers<Block>) -> List<Carried> {
   var all = List<Carried>()
   for at, Group { region, features } in groups {
     invariant carries_once(all, groups[..at])
-    invariant every blocks: List<Block> {
-      if are_block_answers(answers, blocks, :from) {
-        every carried in all { carried.follows(blocks) }
-      }
-    }
 
     atlas = Atlas(region, answers.items[at])
     more = features.map(feature => Carried.through(atlas, feature))

@@ -203,7 +203,6 @@ proof fn merged_is_wanted(
   prove every base: Int {
     if holds(merged, sequence, base) { is_wanted(view, blocks, max_gap, sequence, base) }
   } by {
-    prove is_bridged(origins, max_gap, sequence, base)
     prove every left in origins {
       every right in origins {
         if bridge(left, right, max_gap, sequence, base) {
@@ -218,6 +217,7 @@ proof fn merged_is_wanted(
     }
   }
 
+  // Conversely, two bases this close can't be in different merged regions, which are further apart.
   prove every low: Int {
     every high: Int {
       if holds(origins, sequence, low)

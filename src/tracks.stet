@@ -150,17 +150,9 @@ pub fn Servers.track(self, source: Source, view: View, max_gap: Position) -> Tra
   // have as good a destination somewhere else, so ask again for all that start from where it is.
   from_features = @blocks_in(source, view, :from, groups.map(each => each.region))
   conversion = Conversion { searched, into_view, from_features }
-  prove every blocks: List<Block> {
-    if block_server_has(blocks) { conversion.agrees_with(conversion) }
-  }
-
   conversion.check_against(conversion)
 
   features = carry_all(groups, conversion.from_features)
-  prove every feature: Feature {
-    features.any(carried => carried.feature == feature) == found.has(feature)
-  }
-
   prove every blocks: List<Block> {
     if block_server_has(blocks) {
       every feature: Feature {
