@@ -49,6 +49,7 @@ fn main() -> u8 {
     Servers.track never failed and Track.check_against never failed
   }
 
+  claim never uses Stdout except [Console.print, cli.read, cli.report]
   claim before Servers.track(_, _, _, _) { Console.print never called }
   claim if result == 0 {
     Servers.track never failed and Track.check_against never failed

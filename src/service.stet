@@ -35,5 +35,7 @@ pub fn Service.list<T: Json + Owned>(self, path: Url) -> List<T> {
 }
 
 fn Service.page<T: Json + Owned>(self, path: Url) -> Page<T> {
+  claim if succeeds { web.Client.get_json never failed }
+
   @api.get_json<Page<T>>(path) catch e { fail ServiceError("the call to {@name} failed: {e}") }
 }
