@@ -12,3 +12,11 @@ test "an answer that says it's partial, or not ready yet, is refused" {
   expect fetch([web.reply(206, `{"items":[1]}`)]) is none
   expect fetch([web.reply(202, `{"items":[]}`)]) is none
 }
+
+test "a list is accepted just if each of its pages comes with a 200" {
+  status = u16(each(200..600))
+  earlier_pages = List.filled(each(0, 1), web.reply(200, `{"items":[],"next":"p"}`))
+  tries = List.filled(3, web.reply(status, `{"items":[1]}`))
+  list = fetch(earlier_pages + tries)
+  if status == 200 { expect list == [1] } else { expect list is none }
+}
