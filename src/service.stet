@@ -1,4 +1,5 @@
 // What the two servers have in common: they answer a GET with a list, a page at a time.
+import error
 import json { Json }
 import web
 
@@ -35,7 +36,27 @@ pub fn Service.list<T: Json + Owned>(self, path: Url) -> List<T> {
 }
 
 fn Service.page<T: Json + Owned>(self, path: Url) -> Page<T> {
-  claim if succeeds { web.Client.get_json never failed }
+  claim if succeeds { web.Client.request never failed }
 
-  @api.get_json<Page<T>>(path) catch e { fail ServiceError("the call to {@name} failed: {e}") }
+  // A body that ends when its connection does is safe to read, as half of a page isn't valid JSON.
+  call = web.Request {
+    headers: [("accept", "application/json")],
+    decompress: true,
+    allow_close_delimited: true,
+  }
+
+  {
+    response = @api.request(path, call)
+
+    // The other 2xx statuses include "partial content" and "not ready yet".
+    if response.status != 200 {
+      fail ServiceError(
+        "{@name} responded with {response.status}, and only a 200 is a whole answer"
+      )
+    }
+
+    response.parse_json<Page<T>>()
+  } catch error.Error(e) {
+    fail ServiceError("the call to {@name} failed: {e}")
+  }
 }
