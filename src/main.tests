@@ -138,6 +138,15 @@ test "a track or an edition that a server doesn't know is an error, even after a
   })
 }
 
+test "a block with no name for a sequence is an error" {
+  nameless = each(link(":1-100", "b:1-100"), link("a:1-100", ":1-100", score: 2))
+  Peers.set([link("a:1-100", "b:1-100"), nameless], [gene("v1", "g", "a:11-30")])
+  with_servers(() => {
+    run = run_command("-e v2 b:1-100 genes@v1")
+    expect run.exit_code == 1 and run.stdout == "" and run.stderr.contains("no name")
+  })
+}
+
 test "a server that's down is tried three times" {
   with_servers(() => {
     set_peer("blocks", :status(503))
