@@ -1,5 +1,5 @@
 // Alignment blocks, each of which says how one stretch moved or flipped between two editions.
-import ./genome { Region, Span, Strand, opposite }
+import ./genome { Region, Sequence, Span, Strand, opposite }
 
 // `source` is in the edition that a feature was recorded against, and `target` is in the figure's.
 // Where blocks compete for a base, a higher score is better.
@@ -21,7 +21,7 @@ pub fn Block.inverse(self) -> Block {
 
 // What a block does to a base, apart from which bases it covers. Two blocks agree about a base
 // exactly when their moves are equal, however each was cut.
-pub data Move { sequence: Text, is_flipped: Bool, offset: Int }
+pub data Move { sequence: Sequence, is_flipped: Bool, offset: Int }
 
 pub spec fn Move.destination(self, base: Int) -> Int {
   if @is_flipped { @offset - 1 - base } else { @offset + base }

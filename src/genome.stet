@@ -43,8 +43,10 @@ pub fn Span.intersection(self, other: Span) -> Span? {
   Span.from_zero(max(@start, other.start), min(@end, other.end))
 }
 
-// A span of one sequence, such as a chromosome or a scaffold.
-pub data Region { sequence: Text, span: Span }
+// The name of a chromosome or a scaffold.
+pub type Sequence = Text where not it.is_empty()
+
+pub data Region { sequence: Sequence, span: Span }
 
 pub spec fn Region.has(self, sequence: Str, base: Int) -> Bool {
   @sequence == sequence and @span.has(base)
