@@ -20,7 +20,7 @@
 - A feature that's wholly in a stretch that wasn't searched isn't mentioned. The report names the regions that were.
 - Features with the same id, place and strand are one feature.
 - A column stands for a whole number of bases, so a figure may be narrower than `--width`. Where a flipped block shares a column, the row of blocks shows the flip.
-- Names of sequences are compared exactly. A feature or block outside the region that was asked for is an error, and so is one with no bases, or with a position above 2^53 - 1.
+- Names of sequences are compared exactly. A feature or block outside the region that was asked for is an error, and so is one with no bases, with an empty name for a sequence, or with a position above 2^53 - 1.
 - It's an error if a server sends an item in one answer, and leaves it out of another whose region it overlaps, or sends it there with any difference. Blocks are compared across all the tracks of an edition, and features within a track. Order and repeats don't matter.
 - A call gets 30 seconds and three tries, a page may be up to 16 MiB, and a server gets at most four calls at once.
 - Control characters in a server's names are shown as U+FFFD.

@@ -1,7 +1,7 @@
 // The server of alignment blocks. It counts from one and includes a span's end, as GFF does.
 import json { Json }
 import ./blocks { Block }
-import ./genome { Region, Span }
+import ./genome { Region, Sequence, Span }
 import ./service { Service, ServiceError }
 
 pub data BlockServer { service: Service }
@@ -9,7 +9,7 @@ pub data BlockServer { service: Service }
 // Which end of a block has to overlap the region that's asked about.
 pub type Side = from | to
 
-data Place is Json { sequence: Text, start: Int, end: Int }
+data Place is Json { sequence: Sequence, start: Int, end: Int }
 data Record is Json { from: Place, to: Place, strand: Text, score: Int }
 
 // Returns the blocks from one edition to another that overlap the region on the given side.

@@ -1,11 +1,11 @@
 // The server of gene features. It counts from zero and leaves out a span's end, as BED does.
 import json { Json }
-import ./genome { Feature, Region, Span, Strand }
+import ./genome { Feature, Region, Sequence, Span, Strand }
 import ./service { Service, ServiceError }
 
 pub data FeatureServer { service: Service }
 
-data Record is Json { id: Text, sequence: Text, start: Int, end: Int, strand: Text }
+data Record is Json { id: Text, sequence: Sequence, start: Int, end: Int, strand: Text }
 
 // Returns the track's features that overlap the region. They may reach beyond it.
 pub fn FeatureServer.features(self, edition: Str, track: Str, region: Region) -> List<Feature> {

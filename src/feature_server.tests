@@ -33,6 +33,7 @@ test "an answer that makes no sense is refused" {
     (page(0, 1 << 53), "can't run from 0"),
     (page(100, 105), "outside the region"),
     (page(0, 5, "up"), "strand"),
+    (page(0, 5).replace(`"a"`, `""`), "no name"),
     (page(0, 5, next: `"again"`), "circle"),
     ("\{\}", "items"),
   )

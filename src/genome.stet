@@ -44,7 +44,7 @@ pub fn Span.intersection(self, other: Span) -> Span? {
 }
 
 // The name of a chromosome or a scaffold.
-pub type Sequence = Text where not it.is_empty()
+pub type Sequence = Text where not it.is_empty(), "has no name"
 
 pub data Region { sequence: Sequence, span: Span }
 
