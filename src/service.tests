@@ -20,3 +20,19 @@ test "a list is accepted just if each of its pages comes with a 200" {
   list = fetch(earlier_pages + tries)
   if status == 200 { expect list == [1] } else { expect list is none }
 }
+
+// ## Pages that don't end
+
+fn page_of(items: [Int], number: Int) -> web.SendResult {
+  web.reply(200, json.object().put("items", copy items).put("next", "token {number}").finish())
+}
+
+// The server has a new token for every page, and goes on for longer than anyone should listen.
+fn expect_to_give_up(items_on: fn(Int) -> List<Int>) {
+  pages = List.filled_by(1100, number => page_of(items_on(number), number))
+  expect fetch(pages + [web.reply(200, `{"items":[]}`)]) is none
+}
+
+test "a server that keeps sending its first page, each time with a new token, is refused" {
+  expect_to_give_up(_ => [1, 2, 3])
+}
