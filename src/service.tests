@@ -23,16 +23,26 @@ test "a list is accepted just if each of its pages comes with a 200" {
 
 // ## Pages that don't end
 
-fn page_of(items: [Int], number: Int) -> web.SendResult {
-  web.reply(200, json.object().put("items", copy items).put("next", "token {number}").finish())
-}
+// Each page has a new token, and there's an empty one after them that has none.
+fn fetch_pages(pages: [List<Int>]) -> List<Int>? {
+  replies = List.filled_by(pages.size, at => {
+    web.reply(200, json.object().put("items", pages[at]).put("next", "token {at}").finish())
+  })
 
-// The server has a new token for every page, and goes on for longer than anyone should listen.
-fn expect_to_give_up(items_on: fn(Int) -> List<Int>) {
-  pages = List.filled_by(1100, number => page_of(items_on(number), number))
-  expect fetch(pages + [web.reply(200, `{"items":[]}`)]) is none
+  fetch(replies + [web.reply(200, `{"items":[]}`)])
 }
 
 test "a server that keeps sending its first page, each time with a new token, is refused" {
-  expect_to_give_up(_ => [1, 2, 3])
+  expect fetch_pages(List.filled(1100, [1, 2, 3])) is none
+}
+
+test "a server that goes on after it has run out of items is refused" (pages: List<List<Int>>) {
+  // From then on it sends empty pages, or goes round the same ones again.
+  again = each(pages + [[]], [[]])
+  expect fetch_pages(pages + List.filled_by(1000, at => again[at % again.size])) is none
+}
+
+test "a list may have any number of pages, and 999 in a row with nothing new" {
+  pages = List.filled_by(3000, at => if at % 1000 == 999 { [at] } else { List<Int>() })
+  expect fetch_pages(pages) == [999, 1999, 2999]
 }
