@@ -3,6 +3,7 @@
 ## Open questions
 - **Which servers?** SPEC.md names none, so the program speaks a small JSON protocol of its own. The feature server counts from zero, as BED does, and the block server from one, as GFF does. A public service would need its own version of the module that calls it.
 - **What is "equally good"?** Each block has a score, and each base goes where the highest-scoring block that covers it says. If the highest score is shared by blocks that disagree on the place or the direction, the base is tied. A tied base is unmapped, and the feature's other bases are still drawn, marked as pieces. A near tie isn't a tie.
+- **When is a list endless?** SPEC.md gives no limit. A server is refused once it has sent 1,000 pages in a row with no new item, and offers another. One that invents new items forever is followed forever, since only a limit on a track's size could stop it.
 
 ## Rules that must always hold
 1. Every base of a feature is either mapped or reported as unmapped, once, so the lengths add up exactly.

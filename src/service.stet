@@ -20,17 +20,28 @@ data Page<T> { items: List<T>, next: Text? }
 
 Page<T: Json> is Json
 
-// Returns the items of every page, or fails. `path` must already have a query.
-pub fn Service.list<T: Json + Owned>(self, path: Url) -> List<T> {
+// A server may send empty pages as it scans a sparse stretch, but not this many in a row.
+const max_idle_pages = 1000
+
+// Returns the items of every page, each once, or fails. `path` must already have a query.
+pub fn Service.list<T: Json + Owned + Key>(self, path: Url) -> List<T> {
   claim if succeeds { Service.page never failed }
 
-  var items = List<T>(), tokens = Set<Text>()
+  var items = Set<T>(), tokens = Set<Text>(), idle_pages = 0
   var page = @page<T>(path)
   loop {
     Page { items: more, next } = take page
-    items.append(more)
-    token = next else return items
+    idle_pages += 1
+    for item in take more {
+      if items.put(item) { idle_pages = 0 }
+    }
+
+    token = next else return items.into_list()
     if not tokens.add(token) { fail ServiceError("{@name}'s pages go round in a circle") }
+    if idle_pages == max_idle_pages {
+      fail ServiceError("{@name} sent {max_idle_pages} pages in a row with nothing new")
+    }
+
     page = @page<T>("{path}&page={token}")
   }
 }
