@@ -21,6 +21,13 @@ test "a list is accepted just if each of its pages comes with a 200" {
   if status == 200 { expect list == [1] } else { expect list is none }
 }
 
+test "a call gets three tries if the server's trouble may pass" {
+  trouble = web.reply(each(408, 429, 500, 502, 503, 504))
+  answer = web.reply(200, `{"items":[1]}`)
+  expect fetch([trouble, trouble, answer]) == [1]
+  expect fetch([trouble, trouble, trouble, answer]) is none
+}
+
 // ## Pages that don't end
 
 // Each page has a new token, and there's an empty one after them that has none.
