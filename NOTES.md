@@ -23,5 +23,6 @@
 - A column stands for a whole number of bases, so a figure may be narrower than `--width`. Where a flipped block shares a column, the row of blocks shows the flip.
 - Names of sequences are compared exactly. A feature or block outside the region that was asked for is an error, and so is one with no bases, with an empty name for a sequence, or with a position above 2^53 - 1.
 - It's an error if a server sends an item in one answer, and leaves it out of another whose region it overlaps, or sends it there with any difference. Blocks are compared across all the tracks of an edition, and features within a track. Order and repeats don't matter.
-- A call gets 30 seconds and three tries, a page may be up to 16 MiB, and a server gets at most four calls at once.
+- A try gets 30 seconds, a page may be up to 16 MiB, and a server gets at most four calls at once.
+- A call gets three tries if it times out, loses its connection, or gets a 408, 429, 500, 502, 503 or 504. It gets fewer if the server asks for a long wait, or has kept failing for 10 seconds or more. A page that isn't valid JSON isn't asked for again.
 - Control characters in a server's names are shown as U+FFFD.

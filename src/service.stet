@@ -12,7 +12,7 @@ pub fn ServiceError.new(take reason: LogLine) -> ServiceError { ServiceError { r
 
 // Every call only reads, so one that fails can be made again.
 pub fn Service.new(take name: LogLine, url: Url) -> Service {
-  retry = web.Retry { max_attempts: 3 }
+  retry = web.Retry { max_attempts: 3, statuses: [408, 429, 500, 502, 503, 504] }
   Service { name, api: web.Client { site: web.site(url), timeout: 30s, retry } }
 }
 
