@@ -279,6 +279,15 @@ test "a feature that's sent for one of its regions and not for another is an err
   )
 }
 
+test "a track that's named twice doesn't contradict itself" {
+  Peers.set([], [gene("v2", "g", "b:1-5")])
+  Peers.set_lapse(Lapse { asking: [("track", "genes")], after: 1, items: [0] })
+  with_servers(() => {
+    run = run_command("-e v2 b:1-10 genes@v2 genes@v2")
+    expect run.exit_code == 0 and run.stdout.count("genes@v2: 1 feature") == 2
+  })
+}
+
 // ## The whole figure against a model, which takes one base at a time and counts from one
 
 type Start = Int where 1 <= it <= 24
