@@ -55,6 +55,9 @@ fn main() -> u8 {
     Servers.track never failed and Track.check_against never failed
   }
 
+  // Only a track's own answers have their features compared, so it mustn't be fetched again.
+  claim before Servers.track(_, wanted, _, _) { Servers.track(source: wanted) never called }
+
   options = cli.read<Options>("twomaps") catch e { return cli.report(e) }
   servers = connect() catch e {
     return match e {
