@@ -19,6 +19,7 @@
 - A feature is listed unless it's in one piece and at least partly drawn. Pieces are numbered from the low end of the feature's own edition.
 - A track's totals count whole features, including what runs off the figure.
 - A feature that's wholly in a stretch that wasn't searched isn't mentioned. The report names the regions that were.
+- A track that's named twice is fetched once, and drawn twice.
 - Features with the same id, place and strand are one feature.
 - A column stands for a whole number of bases, so a figure may be narrower than `--width`. Where a flipped block shares a column, the row of blocks shows the flip.
 - Names of sequences are compared exactly. A feature or block outside the region that was asked for is an error, and so is one with no bases, with an empty name for a sequence, or with a position above 2^53 - 1.

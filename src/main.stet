@@ -70,6 +70,15 @@ fn main() -> u8 {
   max_gap = options.max_gap else view.region.span.length()
   var gathered = List<Track>()
   for source in options.sources {
+    invariant every Servers.track(_, fetched, _, _) returned _ {
+      any track in gathered { track.source == fetched }
+    }
+
+    if gathered.find_where(track => track.source == source) is some(at) {
+      gathered.push(gathered[at])
+      continue
+    }
+
     {
       track = servers.track(source, view, max_gap)
       for earlier in gathered { track.check_against(earlier) }

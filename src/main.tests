@@ -2,7 +2,7 @@
 import server/scenarios {
   Behavior, Peers, checkpoint, peer_address, run_command, set_peer, set_peer_behavior,
 }
-import ./fake_servers { FakeServers, Lapse, gene, link }
+import ./fake_servers { FakeServers, Gene, Lapse, gene, link }
 import ./model { World, read_drawings, read_list, read_words }
 
 with scenarios
@@ -262,9 +262,10 @@ test "a rival outside the figure that's sent for one gene and not for another is
 }
 
 test "a rival that's sent for one track and not for another is an error" {
-  Peers.set([link("a:1-10", "c:1-10"), link("a:1-10", "d:1-10")], [gene("v1", "g", "a:1-5")])
+  genes = [gene("v1", "g", "a:1-5"), Gene { ..gene("v1", "r", "a:1-5"), track: "repeats" }]
+  Peers.set([link("a:1-10", "c:1-10"), link("a:1-10", "d:1-10")], genes)
   expect_refusal(
-    "c:1-20 genes@v1 genes@v2 genes@v1",
+    "c:1-20 repeats@v1 genes@v2 genes@v1",
     Lapse { asking: [("side", "from")], after: each(0, 1), items: [1] },
     "the block server sent the block from a:1-10 to d:1-10, but not for a:1-10",
   )

@@ -69,6 +69,8 @@ spec fn Track.has(self, feature: Feature) -> Bool {
 }
 
 pub fn Servers.track(self, source: Source, view: View, max_gap: Position) -> Track {
+  claim if succeeds { result.source == source }
+
   // The servers are only asked about this track and these editions.
   claim before FeatureServer.features(_, edition, track, _) {
     edition == source.edition and track == source.track
