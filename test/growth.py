@@ -39,20 +39,46 @@ def gene_beside_tied_repeat(n):
     return copies(n, score=1), [feature("a", 0, 500)], ["b:1-1000000", "genes@v1"]
 
 
+def gene_in_tied_repeat(n):
+    """The gene is the one base that every copy has."""
+    return copies(n, score=1), [feature("a", 1000 + n - 1, 1)], ["b:1-1000000", "genes@v1"]
+
+
 def gene_over_worse_repeat(n):
     return copies(n, score=0), [feature("a", 0, 900_000)], ["b:1-1000000", "genes@v1"]
 
 
+def chain(n):
+    """Blocks of 10 bases that were 10 apart, and now fill b from its start."""
+    return [block(("a", i * 20), ("b", i * 10), 10) for i in range(n)]
+
+
+def many_genes(n):
+    return chain(n), [feature("a", i * 20 + 5, 10) for i in range(n)], [f"b:1-{n * 10}", "genes@v1"]
+
+
+def many_pieces(n):
+    return chain(n), [feature("a", 0, n * 20)], [f"b:1-{n * 10}", "genes@v1", "--width", "10000"]
+
+
+def many_scaffolds(n):
+    blocks = [block((f"s{i}", 0), ("b", i * 10), 10) for i in range(n)]
+    return blocks, [feature(f"s{i}", 0, 20) for i in range(n)], [f"b:1-{n * 10}", "genes@v1"]
+
+
 def many_tracks(n):
-    blocks = [block(("a", i * 20), ("b", i * 10), 10) for i in range(10_000)]
     features = [feature("a", 0, 5, track=f"t{i}") for i in range(n)]
-    return blocks, features, ["b:1-100000"] + [f"t{i}@v1" for i in range(n)]
+    return chain(10_000), features, ["b:1-100000"] + [f"t{i}@v1" for i in range(n)]
 
 
 WORLDS = [
     (crowded_track, 40_000),
     (gene_beside_tied_repeat, 500),
+    (gene_in_tied_repeat, 500),
     (gene_over_worse_repeat, 2000),
+    (many_genes, 10_000),
+    (many_pieces, 10_000),
+    (many_scaffolds, 200),
     (many_tracks, 5),
 ]
 
