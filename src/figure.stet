@@ -88,6 +88,7 @@ fn Placed.end(self) -> Int { @column + unicode.display_width(@text) }
 data Bar { body: Placed, label: Placed }
 
 fn Bar.start(self) -> Int { min(@body.column, @label.column) }
+fn Bar.end(self) -> Int { max(@body.end(), @label.end()) }
 
 fn bars_of(track: Track, view: Region, scale: Scale) -> List<Bar> {
   var bars = List<Bar>()
@@ -125,26 +126,34 @@ fn bar(whole: Span, seen: Span, strand: Strand, take label: Text, scale: Scale) 
   }
 }
 
-// Bars that don't touch, from left to right. `end` is the first column that none of them uses.
-data Lane { bars: List<Bar>, end: Int }
+// A lane that has a bar in it, and the first column that the bar and its label leave free.
+data Taken { lane: Int, end: Int }
 
 // Puts each bar in the first lane that has room for it and its label, so that none hides another.
-fn stack(bars: [Bar]) -> List<Text> {
-  var lanes = List<Lane>()
+// A whole chromosome can need 100,000 lanes, which is too many to look through for each bar.
+fn into_lanes(bars: [Bar]) -> List<List<Bar>> {
+  var lanes = List<List<Bar>>(), taken = Heap<Taken>(), free = Heap<Int>()
   for bar in bars.sorted_by(bar => bar.start()) {
-    end = max(bar.body.end(), bar.label.end())
-    if edit lanes.first_where(lane => lane.end < bar.start()) is some(lane) {
-      lane.bars.push(bar)
-      lane.end = end
-    } else {
-      lanes.push(Lane { bars: [bar], end })
+    while taken.peek() is some(Taken { lane, end }) and end < bar.start() {
+      free.push(lane, is_lower)
+      taken.pop(ends_sooner)
     }
+
+    lane = free.pop(is_lower) else lanes.size
+    if lane == lanes.size { lanes.push([]) }
+    lanes[lane].push(bar)
+    taken.push(Taken { lane, end: bar.end() }, ends_sooner)
   }
 
-  lanes.flat_map(lane => [
-    row(lane.bars.map(bar => bar.body)),
-    row(lane.bars.map(bar => bar.label)),
-  ])
+  lanes
+}
+
+fn is_lower(a: Int, b: Int) -> Bool { a < b }
+fn ends_sooner(a: Taken, b: Taken) -> Bool { a.end < b.end }
+
+fn stack(bars: [Bar]) -> List<Text> {
+  into_lanes(bars)
+    .flat_map(lane => [row(lane.map(bar => bar.body)), row(lane.map(bar => bar.label))])
 }
 
 fn row(items: [Placed]) -> Text {

@@ -52,3 +52,21 @@ test "no bar hides another" (spans: List<(Offset, Offset)>) {
       == spans.count(((a, b)) => min(a, b) <= offset <= max(a, b))
   }
 }
+
+test "each bar goes in the first lane that has room" (shapes: List<(Offset, Offset, Offset)>) {
+  bars = shapes.map(((column, length, letters)) => Bar {
+    body: Placed { column, text: ">".repeat(1 + length / 4) },
+    label: Placed { column, text: "g".repeat(letters / 4) },
+  })
+
+  var lanes = List<List<Bar>>()
+  for next in bars.sorted_by(each => each.body.column) {
+    has_room = lanes.map(lane => {
+      lane.all(other => max(other.body.end(), other.label.end()) < next.body.column)
+    })
+
+    if has_room.find(true) is some(at) { lanes[at].push(next) } else { lanes.push([next]) }
+  }
+
+  expect into_lanes(bars) == lanes
+}
