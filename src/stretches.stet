@@ -45,18 +45,15 @@ pub spec fn tile(stretches: [Stretch], span: Span) -> Bool {
     and every stretch in stretches { span.contains(stretch.span) }
 }
 
-// Halves the span until no block begins or ends inside it. That takes at most 53 levels.
+// Halves the span until no contender begins or ends inside it. That takes at most 53 levels.
 pub fn settle(sequence: Str, span: Span, blocks: [Block]) -> List<Stretch> {
   claim tile(result, span)
   claim every stretch in result { is_settled(stretch, blocks, sequence) }
 
-  nearby = blocks.filter(block => {
-    block.source.sequence == sequence and block.source.span.overlaps(span)
-  })
-
+  nearby = contenders(sequence, span, blocks)
   if nearby.all(block => block.source.span.contains(span)) {
-    whole = Stretch { span, moves: top_moves(nearby) }
-    proof distant_blocks_do_not_matter(whole, blocks, nearby, sequence, span)
+    whole = Stretch { span, moves: Set.of(nearby.map(block => block.move())) }
+    proof only_contenders_matter(whole, blocks, nearby, sequence, span)
     return [whole]
   }
 
@@ -64,15 +61,53 @@ pub fn settle(sequence: Str, span: Span, blocks: [Block]) -> List<Stretch> {
   left = settle(sequence, Span { start: span.start, end: middle }, nearby)
   right = settle(sequence, Span { start: middle, end: span.end }, nearby)
   prove every stretch in left { is_settled(stretch, blocks, sequence) } by {
-    distant_blocks_do_not_matter(stretch, blocks, nearby, sequence, span)
+    only_contenders_matter(stretch, blocks, nearby, sequence, span)
   }
 
   prove every stretch in right { is_settled(stretch, blocks, sequence) } by {
-    distant_blocks_do_not_matter(stretch, blocks, nearby, sequence, span)
+    only_contenders_matter(stretch, blocks, nearby, sequence, span)
   }
 
   proof seam_can_close(left[left.size - 1], right[0], blocks, sequence)
   join(left, right)
+}
+
+// Returns the blocks that reach into the span, apart from those that lose to one that covers all of
+// it. Otherwise a repeat's many worse copies would be carried into every half.
+fn contenders(sequence: Str, span: Span, blocks: [Block]) -> List<Block> {
+  claim are_contenders(result, blocks, sequence, span)
+  claim every block in result {
+    block.source.sequence == sequence and not is_beaten(block, result, sequence, span)
+  }
+
+  var nearby = blocks.filter(block => {
+    block.source.sequence == sequence and block.source.span.overlaps(span)
+  })
+
+  scores = nearby.filter_map(block => {
+    if block.source.span.contains(span) { block.score } else { none }
+  })
+
+  if scores.max() is some(to_beat) { nearby.retain(block => block.score >= to_beat) }
+  nearby
+}
+
+// One of the rivals is better than the block, and covers the whole span.
+spec fn is_beaten(block: Block, rivals: [Block], sequence: Str, span: Span) -> Bool {
+  any rival in rivals {
+    rival.source.sequence == sequence
+      and rival.source.span.contains(span)
+      and rival.score > block.score
+  }
+}
+
+// `nearby` is some of the blocks, and each of the others misses the span or is beaten there.
+spec fn are_contenders(nearby: [Block], blocks: [Block], sequence: Str, span: Span) -> Bool {
+  (every block in nearby { blocks.has(block) }) and every block in blocks {
+    if block.source.sequence == sequence and block.source.span.overlaps(span) {
+      nearby.has(block) or is_beaten(block, nearby, sequence, span)
+    }
+  }
 }
 
 proof fn seam_can_close(left: Stretch, right: Stretch, blocks: [Block], sequence: Str) {
@@ -87,7 +122,7 @@ proof fn seam_can_close(left: Stretch, right: Stretch, blocks: [Block], sequence
   }
 }
 
-proof fn distant_blocks_do_not_matter(
+proof fn only_contenders_matter(
   stretch: Stretch,
   blocks: [Block],
   nearby: [Block],
@@ -95,28 +130,8 @@ proof fn distant_blocks_do_not_matter(
   span: Span,
 ) {
   require span.contains(stretch.span), is_settled(stretch, nearby, sequence)
-  require every block in nearby { blocks.has(block) }
-  require every block in blocks {
-    if block.source.sequence == sequence and block.source.span.overlaps(span) { nearby.has(block) }
-  }
-
+  require are_contenders(nearby, blocks, sequence, span)
   claim is_settled(stretch, blocks, sequence)
-}
-
-fn top_moves(blocks: [Block]) -> Set<Move> {
-  claim result.is_empty() == blocks.is_empty()
-  claim every block in blocks {
-    if blocks.all(rival => rival.score <= block.score) { result.has(block.move()) }
-  }
-
-  claim every move in result {
-    any block in blocks {
-      blocks.all(rival => rival.score <= block.score) and block.move() == move
-    }
-  }
-
-  top = blocks.max_by(block => block.score) else return Set()
-  Set.of(blocks.filter(block => block.score == top.score).map(block => block.move()))
 }
 
 // Closes the seam if the moves are the same on both sides, so that a feature isn't called split
