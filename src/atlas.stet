@@ -1,6 +1,7 @@
 // Carries features from one edition to another, piece by piece.
 import ./blocks { Block, Landing }
 import ./genome { Region, Span }
+import ./search
 import ./stretches { Stretch, are_best_moves, covers, is_best, is_settled, settle, tile }
 
 // What became of a piece. One that's unaligned or tied is unmapped.
@@ -8,20 +9,31 @@ pub type Fate = mapped(Landing) | unaligned | tied(List<Landing>)
 
 pub data Piece { source: Span, fate: Fate }
 
-// What becomes of every base of a region. It's worked out once, for all the features in it.
+// What becomes of the wanted bases of a region. It's worked out once, for all the features in it.
 pub type Atlas {
   pub readonly region: Region,
   pub readonly blocks: List<Block>,
+  pub readonly wanted: List<Region>,
   stretches: List<Stretch>,
 }
   claim tile(@stretches, @region.span)
-  claim every stretch in @stretches { is_settled(stretch, @blocks, @region.sequence) }
+  claim every stretch in @stretches { is_settled(stretch, @blocks, @region.sequence, @wanted) }
 
-// `blocks` must have every block that starts from the region, wherever it leads.
-pub fn Atlas.new(take region: Region, take blocks: List<Block>) -> Atlas {
+// `blocks` must have every block that starts from the region, wherever it leads. `places` are
+// where the features are.
+pub fn Atlas.new(take region: Region, take blocks: List<Block>, places: [Region]) -> Atlas {
   claim result.region == region and result.blocks == blocks
+  claim every place in places {
+    if region.contains(place) { result.can_carry(place.span) }
+  }
 
-  Atlas { stretches: settle(region.sequence, region.span, blocks), region, blocks }
+  wanted = search.merge(places, 0)
+  Atlas { stretches: settle(region.sequence, region.span, blocks, wanted), region, blocks, wanted }
+}
+
+pub spec fn Atlas.can_carry(self, span: Span) -> Bool {
+  @region.span.contains(span)
+    and every base in span.start..span.end { search.holds(@wanted, @region.sequence, base) }
 }
 
 // The block and the landing agree on where this base of the piece goes, and in which direction.
@@ -90,7 +102,7 @@ pub proof fn distant_blocks_do_not_matter(
 
 // Returns the pieces of a feature's span, in order.
 pub fn Atlas.carry(self, span: Span) -> List<Piece> {
-  require @region.span.contains(span)
+  proved require @can_carry(span)
 
   // The lengths add up exactly.
   claim result.sum(piece => piece.source.length()) == span.length()
@@ -123,7 +135,9 @@ pub fn Atlas.carry(self, span: Span) -> List<Piece> {
 }
 
 fn Atlas.cut(self, stretch: Stretch, source: Span) -> Piece {
-  proved require stretch.span.contains(source), is_settled(stretch, @blocks, @region.sequence)
+  proved require stretch.span.contains(source),
+    is_settled(stretch, @blocks, @region.sequence, @wanted)
+  proved require @can_carry(source)
   claim result.source == source
   claim is_faithful_throughout(result, @blocks, @region.sequence)
 

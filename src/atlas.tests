@@ -1,7 +1,8 @@
 import ./helpers { block, region }
 
+// It makes no difference whether the bases around the feature are wanted too.
 fn carry(feature: Str, blocks: List<Block>) -> List<Piece> {
-  Atlas(region("a:1-1000"), blocks).carry(region(feature).span)
+  Atlas(region("a:1-1000"), blocks, [region(each(feature, "a:1-1000"))]).carry(region(feature).span)
 }
 
 fn piece(source: Str, take fate: Fate) -> Piece { Piece { source: region(source).span, fate } }

@@ -34,7 +34,7 @@ pub spec fn Carried.is_in_place(self) -> Bool {
 }
 
 pub fn Carried.through(atlas: Atlas, take feature: Feature) -> Carried {
-  proved require atlas.region.contains(feature.region)
+  proved require atlas.region.contains(feature.region), atlas.can_carry(feature.region.span)
   claim result.feature == feature
 
   // If the atlas has all the blocks that start from its region, no others would change a piece.
@@ -126,7 +126,7 @@ pub fn carry_all(groups: [Group], answers: Answers<Block>) -> List<Carried> {
   for at, Group { region, features } in groups {
     invariant carries_once(all, groups[..at])
 
-    atlas = Atlas(region, answers.items[at])
+    atlas = Atlas(region, answers.items[at], features.map(feature => feature.region))
     more = features.map(feature => Carried.through(atlas, feature))
     prove every i in 0..at { not groups[i].region.overlaps(region) }
     prove every carried in all { not features.has(carried.feature) }

@@ -16,7 +16,7 @@ pub fn block(source: Str, target: Str, is_flipped: Bool = false, score: Int = 1)
 pub fn converted_track(blocks: List<Block>, features: [(Str, Str, Strand)]) -> Track {
   carried = features.map(((id, place, strand)) => {
     feature = Feature { id, region: region(place), strand }
-    Carried.through(Atlas(feature.region, blocks), feature)
+    Carried.through(Atlas(feature.region, blocks, [feature.region]), feature)
   })
 
   Track {

@@ -1,7 +1,8 @@
 // Settles the contest between overlapping blocks, by cutting a region into stretches whose bases
 // all have the same best moves.
 import ./blocks { Block, Move }
-import ./genome { Region, Span }
+import ./genome { Region, Sequence, Span }
+import ./search
 
 // There are no moves if no block covers the span, and several if the best blocks disagree.
 pub data Stretch { span: Span, moves: Set<Move> }
@@ -30,9 +31,12 @@ pub spec fn are_best_moves(moves: Set<Move>, blocks: [Block], sequence: Str, bas
     }
 }
 
-pub spec fn is_settled(stretch: Stretch, blocks: [Block], sequence: Str) -> Bool {
+// The stretch has the right moves for each of its bases that's wanted.
+pub spec fn is_settled(stretch: Stretch, blocks: [Block], sequence: Str, wanted: [Region]) -> Bool {
   every base in stretch.span.start..stretch.span.end {
-    are_best_moves(stretch.moves, blocks, sequence, base)
+    if search.holds(wanted, sequence, base) {
+      are_best_moves(stretch.moves, blocks, sequence, base)
+    }
   }
 }
 
@@ -45,30 +49,35 @@ pub spec fn tile(stretches: [Stretch], span: Span) -> Bool {
     and every stretch in stretches { span.contains(stretch.span) }
 }
 
-// Halves the span until no contender begins or ends inside it. That takes at most 53 levels.
-pub fn settle(sequence: Str, span: Span, blocks: [Block]) -> List<Stretch> {
+// Halves the span until no contender begins or ends inside it. That takes at most 53 levels. A half
+// that has no wanted base is left without moves, since a repeat there could have millions.
+pub fn settle(sequence: Sequence, span: Span, blocks: [Block], wanted: [Region]) -> List<Stretch> {
+  proved require search.are_apart(wanted, 0)
   claim tile(result, span)
-  claim every stretch in result { is_settled(stretch, blocks, sequence) }
+  claim every stretch in result { is_settled(stretch, blocks, sequence, wanted) }
+
+  (first, end) = search.overlapping(wanted, Region { sequence, span })
+  if first >= end { return [Stretch { span, moves: Set() }] }
 
   nearby = contenders(sequence, span, blocks)
   if nearby.all(block => block.source.span.contains(span)) {
     whole = Stretch { span, moves: Set.of(nearby.map(block => block.move())) }
-    proof only_contenders_matter(whole, blocks, nearby, sequence, span)
+    proof only_contenders_matter(whole, blocks, nearby, sequence, span, wanted)
     return [whole]
   }
 
   middle = span.start + span.length() / 2
-  left = settle(sequence, Span { start: span.start, end: middle }, nearby)
-  right = settle(sequence, Span { start: middle, end: span.end }, nearby)
-  prove every stretch in left { is_settled(stretch, blocks, sequence) } by {
-    only_contenders_matter(stretch, blocks, nearby, sequence, span)
+  left = settle(sequence, Span { start: span.start, end: middle }, nearby, wanted)
+  right = settle(sequence, Span { start: middle, end: span.end }, nearby, wanted)
+  prove every stretch in left { is_settled(stretch, blocks, sequence, wanted) } by {
+    only_contenders_matter(stretch, blocks, nearby, sequence, span, wanted)
   }
 
-  prove every stretch in right { is_settled(stretch, blocks, sequence) } by {
-    only_contenders_matter(stretch, blocks, nearby, sequence, span)
+  prove every stretch in right { is_settled(stretch, blocks, sequence, wanted) } by {
+    only_contenders_matter(stretch, blocks, nearby, sequence, span, wanted)
   }
 
-  proof seam_can_close(left[left.size - 1], right[0], blocks, sequence)
+  proof seam_can_close(left[left.size - 1], right[0], blocks, sequence, wanted)
   join(left, right)
 }
 
@@ -110,14 +119,21 @@ spec fn are_contenders(nearby: [Block], blocks: [Block], sequence: Str, span: Sp
   }
 }
 
-proof fn seam_can_close(left: Stretch, right: Stretch, blocks: [Block], sequence: Str) {
-  require is_settled(left, blocks, sequence), is_settled(right, blocks, sequence)
+proof fn seam_can_close(
+  left: Stretch,
+  right: Stretch,
+  blocks: [Block],
+  sequence: Str,
+  wanted: [Region],
+) {
+  require is_settled(left, blocks, sequence, wanted), is_settled(right, blocks, sequence, wanted)
   require left.span.end == right.span.start
   claim if left.moves == right.moves {
     is_settled(
       Stretch { ..left, span: Span { start: left.span.start, end: right.span.end } },
       blocks,
       sequence,
+      wanted,
     )
   }
 }
@@ -128,10 +144,11 @@ proof fn only_contenders_matter(
   nearby: [Block],
   sequence: Str,
   span: Span,
+  wanted: [Region],
 ) {
-  require span.contains(stretch.span), is_settled(stretch, nearby, sequence)
+  require span.contains(stretch.span), is_settled(stretch, nearby, sequence, wanted)
   require are_contenders(nearby, blocks, sequence, span)
-  claim is_settled(stretch, blocks, sequence)
+  claim is_settled(stretch, blocks, sequence, wanted)
 }
 
 // Closes the seam if the moves are the same on both sides, so that a feature isn't called split

@@ -1,8 +1,9 @@
-import ./helpers { block }
+import ./helpers { block, region }
 
 // Each stretch of a:1-100, as its first base, its last base and how many best moves it has.
 fn outline(blocks: [Block]) -> List<(Int, Int, Int)> {
-  settle("a", Span { start: 0, end: 100 }, blocks).map(stretch => {
+  whole = region("a:1-100")
+  settle(whole.sequence, whole.span, blocks, [whole]).map(stretch => {
     (Int(stretch.span.first()), Int(stretch.span.last()), Int(stretch.moves.size))
   })
 }
