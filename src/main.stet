@@ -9,7 +9,7 @@ import ./genome { Position, Region }
 import ./report
 import ./scale { Width }
 import ./service { Service, ServiceError }
-import ./tracks { Servers, Source, Track, View }
+import ./tracks { Contradiction, Servers, Source, Track, View }
 
 // Draws gene tracks from different editions of a genome in one figure. REGION is counted from 1,
 // as in chr1:1001-2000. FEATURES_URL and BLOCKS_URL say where the two servers are.
@@ -45,15 +45,11 @@ fn connect() -> Servers {
 
 fn main() -> u8 {
   // Nothing is printed after a track has failed, and nothing is fetched once printing has begun.
-  claim before Console.print(_) {
-    Servers.track never failed and Track.check_against never failed
-  }
+  claim before Console.print(_) { Servers.track never failed and tracks.compare(_) returned _ }
 
   claim never uses Stdout except [Console.print, cli.read, cli.report]
   claim before Servers.track(_, _, _, _) { Console.print never called }
-  claim if result == 0 {
-    Servers.track never failed and Track.check_against never failed
-  }
+  claim if result == 0 { Servers.track never failed and tracks.compare never failed }
 
   // Only a track's own answers have their features compared, so it mustn't be fetched again.
   claim before Servers.track(_, wanted, _, _) { Servers.track(source: wanted) never called }
@@ -79,14 +75,11 @@ fn main() -> u8 {
       continue
     }
 
-    {
-      track = servers.track(source, view, max_gap)
-      for earlier in gathered { track.check_against(earlier) }
-      gathered.push(track)
-    } catch ServiceError(e) {
-      return io.report(1, "twomaps: can't fetch {source}: {e.reason}")
-    }
+    track = servers.track(source, view, max_gap) catch ServiceError(e) { return refuse(source, e) }
+    gathered.push(track)
   }
+
+  tracks.compare(gathered) catch Contradiction(e) { return refuse(e.source, e.error) }
 
   var lines = figure.draw(view, gathered, options.width)
   for track in gathered { lines.append([""] + report.describe(track, view.region)) }
@@ -95,4 +88,8 @@ fn main() -> u8 {
   for line in lines { Console.print(printf.replace_control_chars(line)) }
 
   0
+}
+
+fn refuse(source: Source, error: ServiceError) -> u8 {
+  io.report(1, "twomaps: can't fetch {source}: {error.reason}")
 }

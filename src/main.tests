@@ -214,12 +214,12 @@ test "the order in which calls are answered makes no difference" {
 
 // ## Answers that disagree
 
-fn expect_refusal(arguments: Str, take lapse: Lapse, complaint: Str) {
+fn expect_refusal(arguments: Str, take lapse: Lapse, complaint: Str, source: Str = "genes@v1") {
   Peers.set_lapse(lapse)
   with_servers(() => {
     run = run_command("-e v2 {arguments}")
     expect run.exit_code == 1 and run.stdout == ""
-    expect run.stderr == "twomaps: can't fetch \"genes@v1\": {complaint}\n"
+    expect run.stderr == "twomaps: can't fetch \"{source}\": {complaint}\n"
   })
 }
 
@@ -264,10 +264,12 @@ test "a rival outside the figure that's sent for one gene and not for another is
 test "a rival that's sent for one track and not for another is an error" {
   genes = [gene("v1", "g", "a:1-5"), Gene { ..gene("v1", "r", "a:1-5"), track: "repeats" }]
   Peers.set([link("a:1-10", "c:1-10"), link("a:1-10", "d:1-10")], genes)
+  (after, source) = each((0, "repeats@v1"), (1, "genes@v1"))
   expect_refusal(
     "c:1-20 repeats@v1 genes@v2 genes@v1",
-    Lapse { asking: [("side", "from")], after: each(0, 1), items: [1] },
+    Lapse { asking: [("side", "from")], after, items: [1] },
     "the block server sent the block from a:1-10 to d:1-10, but not for a:1-10",
+    source,
   )
 }
 

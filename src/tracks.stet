@@ -42,14 +42,10 @@ spec fn Conversion.was_sent(self, block: Block) -> Bool {
     or any answer in @from_features.items { answer.has(block) }
 }
 
-// Each block that the other was sent is in all of these answers that it belongs in.
-spec fn Conversion.agrees_with(self, other: Conversion) -> Bool {
-  every block: Block {
-    if other.was_sent(block) {
-      @into_view.has_everywhere(block, block.target)
-        and @from_features.has_everywhere(block, block.source)
-    }
-  }
+// The block is in all of these answers that it belongs in.
+spec fn Conversion.has_everywhere(self, block: Block) -> Bool {
+  @into_view.has_everywhere(block, block.target)
+    and @from_features.has_everywhere(block, block.source)
 }
 
 // A track of the figure's own edition has no conversion.
@@ -152,7 +148,8 @@ pub fn Servers.track(self, source: Source, view: View, max_gap: Position) -> Tra
   // have as good a destination somewhere else, so ask again for all that start from where it is.
   from_features = @blocks_in(source, view, :from, groups.map(each => each.region))
   conversion = Conversion { searched, into_view, from_features }
-  conversion.check_against(conversion)
+  conversion.check_against(conversion.into_view.items)
+  conversion.check_against(conversion.from_features.items)
 
   features = carry_all(groups, conversion.from_features)
   prove every blocks: List<Block> {
@@ -175,29 +172,82 @@ pub fn Servers.track(self, source: Source, view: View, max_gap: Position) -> Tra
   Track { source, conversion, features }
 }
 
-// Tracks of one edition share their blocks, so fails if one was sent a block that the other missed.
-pub fn Track.check_against(self, other: Track) {
-  claim fails
-    == (@source.edition == other.source.edition
-      and @conversion is some(ours)
-      and other.conversion is some(theirs)
-      and not (ours.agrees_with(theirs) and theirs.agrees_with(ours)))
+// One of this track's answers lacks a block that was sent for another track.
+pub data Contradiction { source: Source, error: ServiceError }
 
-  if @source.edition != other.source.edition { return }
-  if @conversion is some(ours) and other.conversion is some(theirs) {
-    ours.check_against(theirs)
-    theirs.check_against(ours)
+// Tracks of one edition share their blocks, so fails if one was sent a block that another missed.
+pub fn compare(tracks: [Track]) {
+  claim succeeds == every track in tracks { lacks_nothing(track, tracks) }
+
+  for edition in Set.of(tracks.map(track => track.source.edition)) {
+    compare_edition(tracks, edition)
   }
 }
 
-// Fails if one of these answers lacks a block that's in one of the other's, and belongs in both.
-fn Conversion.check_against(self, other: Conversion) {
-  claim succeeds == @agrees_with(other)
+fn compare_edition(tracks: [Track], edition: Str) {
+  claim succeeds == every track in tracks {
+    if track.source.edition == edition { lacks_nothing(track, tracks) }
+  }
 
-  omission = @into_view.find_omission(other.into_view.items, block => block.target)
-    else @into_view.find_omission(other.from_features.items, block => block.target)
-    else @from_features.find_omission(other.into_view.items, block => block.source)
-    else @from_features.find_omission(other.from_features.items, block => block.source)
+  known = [blocks_of(tracks, edition)]
+  for track in tracks {
+    if track.source.edition == edition and track.conversion is some(conversion) {
+      conversion.check_against(known) catch ServiceError(error) {
+        fail Contradiction { source: track.source, error }
+      }
+    }
+  }
+}
+
+// Each block that was sent for a track of its edition is in all of its answers that it belongs in.
+spec fn lacks_nothing(track: Track, tracks: [Track]) -> Bool {
+  every block: Block {
+    if track.conversion is some(conversion) and was_sent_for(tracks, track.source.edition, block) {
+      conversion.has_everywhere(block)
+    }
+  }
+}
+
+spec fn was_sent_for(tracks: [Track], edition: Str, block: Block) -> Bool {
+  any track in tracks {
+    track.source.edition == edition
+      and track.conversion is some(conversion)
+      and conversion.was_sent(block)
+  }
+}
+
+// Returns each block that was sent for any of the edition's tracks, once.
+fn blocks_of(tracks: [Track], edition: Str) -> List<Block> {
+  claim every block: Block { result.has(block) == was_sent_for(tracks, edition, block) }
+
+  var blocks = Set<Block>()
+  for at, track in tracks {
+    invariant every block: Block {
+      blocks.has(block) == was_sent_for(tracks[..at], edition, block)
+    }
+
+    if track.source.edition == edition and track.conversion is some(conversion) {
+      blocks.extend(conversion.blocks())
+    }
+  }
+
+  blocks.into_list()
+}
+
+fn Conversion.blocks(self) -> List<Block> {
+  claim every block: Block { result.has(block) == @was_sent(block) }
+
+  @into_view.items.flat_map(answer => answer) + @from_features.items.flat_map(answer => answer)
+}
+
+// Fails if one of these answers lacks a known block that belongs in it.
+fn Conversion.check_against(self, known: [List<Block>]) {
+  claim succeeds == every blocks in known {
+    every block in blocks { @has_everywhere(block) }
+  }
+
+  omission = @into_view.find_omission(known, block => block.target)
+    else @from_features.find_omission(known, block => block.source)
   if omission is some(Omission { item, region }) {
     fail ServiceError(
       "the block server sent the block from {item.source} to {item.target}, but not for {region}"
