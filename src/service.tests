@@ -28,6 +28,21 @@ test "a call gets three tries if the server's trouble may pass" {
   expect fetch([trouble, trouble, trouble, answer]) is none
 }
 
+test "a page may have 16 MiB, and no more" {
+  page = `{"items":[1]}`
+  largest = page + " ".repeat((16 << 20) - page.size)
+  expect fetch([web.reply(200, largest)]) == [1]
+  expect fetch([web.reply(200, largest + " ")]) is none
+}
+
+test "a page that ends when its connection does is read, unless it was cut short" {
+  page = `{"items":[1,23],"next":null}`
+  size = each(0..=page.size)
+  response = web.Response { status: 200, body: copy page.bytes[..size], maybe_truncated: true }
+  list = fetch([:response(response)])
+  if size == page.size { expect list == [1, 23] } else { expect list is none }
+}
+
 // ## Pages that don't end
 
 // Each page has a new token, and there's an empty one after them that has none.
