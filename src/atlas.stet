@@ -102,6 +102,7 @@ pub proof fn distant_blocks_do_not_matter(
 
 // Returns the pieces of a feature's span, in order.
 pub fn Atlas.carry(self, span: Span) -> List<Piece> {
+  require @region.span.contains(span)
   proved require @can_carry(span)
 
   // The lengths add up exactly.
