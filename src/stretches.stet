@@ -4,7 +4,7 @@ import ./blocks { Block, Move }
 import ./genome { Region, Sequence, Span }
 import ./search
 
-// There are no moves if no block covers the span, and several if the best blocks disagree.
+// A wanted base has no moves if no block covers it, and several if the best blocks disagree.
 pub data Stretch { span: Span, moves: Set<Move> }
 
 pub spec fn covers(block: Block, sequence: Str, base: Int) -> Bool {
