@@ -1,15 +1,9 @@
 # Notes
 
 ## Open questions
-- **Which servers?** SPEC.md names none, so the program speaks a small JSON protocol of its own. The feature server counts from zero, as BED does, and the block server from one, as GFF does. A public service would need its own version of the module that calls it.
-- **What is "equally good"?** Each block has a score, and each base goes where the highest-scoring block that covers it says. If the highest score is shared by blocks that disagree on the place or the direction, the base is tied. A tied base is unmapped, and the feature's other bases are still drawn, marked as pieces. A near tie isn't a tie.
-- **When is a list endless?** SPEC.md gives no limit. A server is refused once it has sent 1,000 pages in a row with no new item, and offers another. One that invents new items forever is followed forever, since only a limit on a track's size could stop it.
 - **Should the row of blocks show only the winners?** It shows every block that leads into the figure. So a flipped block that loses puts `x` above a gene that isn't flipped, and one that loses to a block elsewhere puts `-` where nothing lands. Showing only winners would take more calls, for the stretches that have no features.
 - **Should a mismatched sequence name be an error?** If the features say `Chr1` and the blocks or the user say `chr1`, the track has "0 features" and the exit code is 0. That looks the same as an empty region, unless the servers answer 404 for a sequence that they don't know.
-- **How far should the search for dropped genes go?** A gene that no block covers isn't mentioned if its gap is longer than `--max-gap`, or if only one side of the gap lands in the figure. No `--max-gap` finds the second kind. Searching that far past each end would, and would also list genes that belong next door.
 - **Should unknown fields in an answer be refused?** They're skipped, so a 200 with `"items": []` and an `"error"`, or with its token under another name than `next`, counts as complete. Refusing them would also refuse harmless extras, such as a total or a gene's description.
-- **Should one odd item stop the figure?** A feature with no bases, such as an insertion site, or a score with a fraction, is an error. They could be listed or accepted instead.
-- **Should a long tie be cut short?** Each piece lists all its destinations, so a gene across a repeat with 2,000 tied, ragged copies prints 150 MB. The list could stop at the first few.
 
 ## Rules that must always hold
 1. Every base of a feature is either mapped or reported as unmapped, once, so the lengths add up exactly.
@@ -20,6 +14,12 @@
 6. If a server fails or talks nonsense, I get an error, and not a figure that looks complete.
 
 ## Other rules that a user would notice
+- The servers speak the program's own protocol, which README.md gives. A token under any name but `next` isn't seen.
+- Each base goes where the highest-scoring block that covers it says. It's tied if that same score is shared by blocks that disagree on the place or the direction, and a near tie isn't a tie. A tied base is unmapped, and the feature's other bases are still drawn, marked as pieces.
+- A tie lists every destination, however many.
+- A dropped gene is missed if its gap is longer than `--max-gap`, or if only one side of the gap lands in the figure.
+- A server is refused once it has sent 1,000 pages in a row with no new item, and offers another. A track's size has no limit.
+- A feature with no bases, or a score with a fraction, is an error.
 - Blocks that send a base to the same place in the same direction count as one, so they neither tie nor split a feature.
 - A base whose best destination is outside the figure counts as mapped. It isn't drawn at a worse one inside.
 - A feature is listed unless it's in one piece and at least partly drawn. Pieces are numbered from the low end of the feature's own edition.
