@@ -11,11 +11,17 @@ pub data Link { edition: Text = "v1", from: Place, to: Place, strand: Text, scor
 // its query, after `after` such questions have been answered in full.
 pub data Lapse { asking: List<(Text, Text)>, after: Int = 0, items: List<Int> }
 
+// Something that's done to the pages, given as JSON.
+pub type Quirk =
+  | adds(members: Text)             // every page has these too
+  | second_block_pages(body: Text)  // blocks come one to a page, and this replaces each second one
+
 // The tracks are "genes" and "repeats", and each link leads from v1 or v3 to v2.
 pub shared data FakeServers {
   genes: List<Gene> = [],
   links: List<Link> = [],
   lapse: Lapse? = none,
+  quirk: Quirk? = none,
 
   // The answers that are being read, by their page tokens.
   unread: List<List<Text>> = [],
@@ -26,7 +32,14 @@ pub shared data FakeServers {
 
 pub FakeServers is Peers {
   fn respond(edit self, request: PeerRequest) -> FakeResponse {
-    if request.query.get("page") is some(token) { return @page(@unread[number(token)]) }
+    if request.query.get("page") is some(token) {
+      if request.peer == "blocks" and @quirk is :second_block_pages(body) {
+        return FakeResponse { body }
+      }
+
+      return @page(request.peer, @unread[number(token)])
+    }
+
     found = match (request.peer, request.route) {
       ("features", ["GET", "features"]) => features(@genes, request.query)
       ("blocks", ["GET", "blocks"]) => blocks(@links, request.query)
@@ -46,21 +59,25 @@ pub FakeServers is Peers {
       lapse.after -= 1
     }
 
-    @page(items)
+    @page(request.peer, items)
   }
 }
 
 // Pages are short, so that most tests need several.
-fn FakeServers.page(edit self, items: [Text]) -> FakeResponse {
-  var body = json.object().raw_list("items", items.first_items(3))
-  if items.size > 3 {
-    body = body.put("next", "{@unread.size}")
-    @unread.push(copy items[3..])
+fn FakeServers.page(edit self, peer: Str, items: [Text]) -> FakeResponse {
+  size = if peer == "blocks" and @quirk is :second_block_pages(_) { 1 } else { 3 }
+  var page = json.object().raw_list("items", items.first_items(size))
+  if items.size > size {
+    page = page.put("next", "{@unread.size}")
+    @unread.push(copy items[size..])
   }
 
-  FakeResponse { body: body.finish() }
+  var body = page.finish()
+  if @quirk is :adds(members) { body.insert(1, "{members},") }
+  FakeResponse { body }
 }
 
+pub fn FakeServers.set_quirk(edit self, take quirk: Quirk) { @quirk = quirk }
 pub fn FakeServers.set_lapse(edit self, take lapse: Lapse) { @lapse = lapse }
 
 pub fn FakeServers.set(edit self, take links: List<Link>, take genes: List<Gene>) {

@@ -2,7 +2,7 @@
 import server/scenarios {
   Behavior, Peers, checkpoint, peer_address, run_command, set_peer, set_peer_behavior,
 }
-import ./fake_servers { FakeServers, Gene, Lapse, gene, link }
+import ./fake_servers { FakeServers, Gene, Lapse, Link, gene, link }
 import ./model { World, read_drawings, read_list, read_words }
 
 with scenarios
@@ -209,6 +209,47 @@ test "the order in which calls are answered makes no difference" {
     calm = run_command("-e v2 b:1-30 genes@v1")
     expect calm.stdout.contains("6 features, 27 bases = 21 mapped + 6 unmapped")
     expect simulate(only: [], () => run_command("-e v2 b:1-30 genes@v1")) == calm
+  })
+}
+
+// ## A server that says it failed
+
+const small_command = "--edition v2 --width 10 c:1-100 genes@v1"
+const unavailable = `{"items": [], "error": "database unavailable"}`
+
+fn main_link() -> Link { link("a:1-100", "c:1-100", score: 900) }
+fn middle_gene() -> Gene { gene("v1", "G", "a:31-60") }
+
+test "a feature server's error isn't taken for an empty track" {
+  Peers.set([main_link()], [])
+  with_servers(() => {
+    set_peer_behavior("features", Behavior { body: unavailable })
+    since = checkpoint()
+    run = run_command(small_command)
+    expect run.exit_code == 1 and run.stdout == ""
+    expect run.stderr.contains("the feature server reported an error")
+    expect run.stderr.contains("database unavailable")
+    expect since.outgoing_calls("GET /features").size == 1
+  })
+}
+
+test "a block server's error on a later page doesn't hide a rival" {
+  Peers.set([main_link(), link("a:31-60", "d:1-30", score: 900)], [middle_gene()])
+  Peers.set_quirk(:second_block_pages(unavailable))
+  with_servers(() => {
+    run = run_command(small_command)
+    expect run.exit_code == 1 and run.stdout == ""
+    expect run.stderr.contains("the block server reported an error")
+  })
+}
+
+test "an error of null is no error, and other unknown fields are skipped" {
+  Peers.set([main_link()], [middle_gene()])
+  Peers.set_quirk(:adds(`"error": null, "total": 1`))
+  with_servers(() => {
+    run = run_command(small_command)
+    expect run.exit_code == 0 and run.stderr == ""
+    expect run.stdout.contains("\n  ----------  blocks\n     >>>\n     G\n")
   })
 }
 
