@@ -13,7 +13,8 @@ pub data Lapse { asking: List<(Text, Text)>, after: Int = 0, items: List<Int> }
 
 // Something that's done to the pages, given as JSON.
 pub type Quirk =
-  | adds(members: Text)             // every page has these too
+  | adds(members: Text)  // every page has these too
+  | adds_to(page: Int, members: Text)  // just this one does, counted from 0 over both servers
   | second_block_pages(body: Text)  // blocks come one to a page, and this replaces each second one
 
 // The tracks are "genes" and "repeats", and each link leads from v1 or v3 to v2.
@@ -22,6 +23,9 @@ pub shared data FakeServers {
   links: List<Link> = [],
   lapse: Lapse? = none,
   quirk: Quirk? = none,
+
+  // Which server sent each page so far.
+  senders: List<Text> = [],
 
   // The answers that are being read, by their page tokens.
   unread: List<List<Text>> = [],
@@ -66,14 +70,20 @@ pub FakeServers is Peers {
 // Pages are short, so that most tests need several.
 fn FakeServers.page(edit self, peer: Str, items: [Text]) -> FakeResponse {
   size = if peer == "blocks" and @quirk is :second_block_pages(_) { 1 } else { 3 }
-  var page = json.object().raw_list("items", items.first_items(size))
+  var object = json.object().raw_list("items", items.first_items(size))
   if items.size > size {
-    page = page.put("next", "{@unread.size}")
+    object = object.put("next", "{@unread.size}")
     @unread.push(copy items[size..])
   }
 
-  var body = page.finish()
-  if @quirk is :adds(members) { body.insert(1, "{members},") }
+  var body = object.finish()
+  match @quirk {
+    :adds(members) => body.insert(1, "{members},")
+    :adds_to(page, members) if page == @senders.size => body.insert(1, "{members},")
+    else => {}
+  }
+
+  @senders.push(peer)
   FakeResponse { body }
 }
 

@@ -243,6 +243,21 @@ test "a block server's error on a later page doesn't hide a rival" {
   })
 }
 
+test "whichever page reports an error, there's no figure, and its server is named" {
+  stock_servers()
+  with_servers(() => {
+    expect run_command(command).exit_code == 0
+    senders = copy Peers.senders
+    for at, sender in senders {
+      Peers.set_quirk(:adds_to(Peers.senders.size + at, `"error": "oops"`))
+      run = run_command(command)
+      server = if sender == "blocks" { "block" } else { "feature" }
+      expect run.exit_code == 1 and run.stdout == ""
+      expect run.stderr.contains("the {server} server reported an error")
+    }
+  })
+}
+
 test "an error of null is no error, and other unknown fields are skipped" {
   Peers.set([main_link()], [middle_gene()])
   Peers.set_quirk(:adds(`"error": null, "total": 1`))

@@ -43,6 +43,54 @@ test "a page that ends when its connection does is read, unless it was cut short
   if size == page.size { expect list == [1, 23] } else { expect list is none }
 }
 
+// ## Pages that report an error
+
+// The page comes first or second, and a good one waits behind it in case it's asked for again.
+fn expect_reported_error(page: Str) {
+  earlier_pages = List.filled(each(0, 1), web.reply(200, `{"items":[2],"next":"p"}`))
+  replies = earlier_pages + [web.reply(200, page), web.reply(200, `{"items":[1]}`)]
+  var http = web.FakeHttp { replies }, complaint = ""
+  with Http = edit http {
+    _ = Service("the server", "https://numbers.example").list<Int>(
+      "/numbers?all=1"
+    ) catch ServiceError(e) {
+      complaint = "{e.reason}"
+    }
+  }
+
+  expect complaint.contains("the server reported an error")
+  expect http.sent.size == earlier_pages.size + 1
+}
+
+test "a page is a failure just if its error isn't null" (sample: json.Sample) {
+  value = sample.tree().json()
+  page = `{"items":[1],"error":` + value + "}"
+  if value == "null" {
+    expect fetch([web.reply(200, page)]) == [1]
+  } else {
+    expect_reported_error(page)
+  }
+}
+
+test "an error is reported even if it's empty or false, whatever else the page has or lacks" {
+  value = each(`""`, "false", "0", "[]", `{}`, `"null"`)
+  rest = each("", `,"items":[1]`, `,"items":null`, `,"items":["?"]`, `,"items":[],"next":"q"`)
+  expect_reported_error(`{"error":` + value + rest + "}")
+}
+
+test "a null doesn't take back an error in the same page" {
+  expect fetch([web.reply(200, `{"error":"oops","items":[1],"error":null}`)]) is none
+}
+
+test "only an error at the top of a page counts" {
+  page = each(
+    `{"items":[1],"about":{"error":1}}`,
+    `{"items":[1],"errors":1}`,
+    `{"items":[1],"error" : null }`,
+  )
+  expect fetch([web.reply(200, page)]) == [1]
+}
+
 // ## Pages that don't end
 
 // Each page has a new token, and there's an empty one after them that has none.
