@@ -3,7 +3,6 @@
 ## Open questions
 - **Should the row of blocks show only the winners?** It shows every block that leads into the figure. So a flipped block that loses puts `x` above a gene that isn't flipped, and one that loses to a block elsewhere puts `-` where nothing lands. Showing only winners would take more calls, for the stretches that have no features.
 - **Should a mismatched sequence name be an error?** If the features say `Chr1` and the blocks or the user say `chr1`, the track has "0 features" and the exit code is 0. That looks the same as an empty region, unless the servers answer 404 for a sequence that they don't know.
-- **Should unknown fields in an answer be refused?** They're skipped, so a 200 with `"items": []` and an `"error"`, or with its token under another name than `next`, counts as complete. Refusing them would also refuse harmless extras, such as a total or a gene's description.
 
 ## Rules that must always hold
 1. Every base of a feature is either mapped or reported as unmapped, once, so the lengths add up exactly.
@@ -12,6 +11,7 @@
 4. A feature with two equally good destinations is never quietly drawn at one of them, even if the other is outside the figure.
 5. No feature that belongs in the figure is left out.
 6. If a server fails or talks nonsense, I get an error, and not a figure that looks complete.
+7. If a server says that it failed, I get an error and no figure.
 
 ## Other rules that a user would notice
 - The servers speak the program's own protocol, which README.md gives. A token under any name but `next` isn't seen.
@@ -31,5 +31,5 @@
 - Names of sequences are compared exactly. A feature or block outside the region that was asked for is an error, and so is one with no bases, with an empty name for a sequence, or with a position above 2^53 - 1.
 - It's an error if a server sends an item in one answer, and leaves it out of another whose region it overlaps, or sends it there with any difference. Blocks are compared across all the tracks of an edition, and features within a track. Order and repeats don't matter.
 - A try gets 30 seconds, a page may be up to 16 MiB, and a server gets at most four calls at once.
-- A call gets three tries if it times out, loses its connection, or gets a 408, 429, 500, 502, 503 or 504. It gets fewer if the server asks for a long wait, or has kept failing for 10 seconds or more. A page that isn't valid JSON isn't asked for again.
+- A call gets three tries if it times out, loses its connection, or gets a 408, 429, 500, 502, 503 or 504. It gets fewer if the server asks for a long wait, or has kept failing for 10 seconds or more. That goes by the status alone, even if the body has an `error`. A page that comes with a 200, and reports an error or isn't valid JSON, isn't asked for again.
 - Control characters in a server's names are shown as U+FFFD.

@@ -20,6 +20,10 @@ data Page<T> { items: List<T>, next: Text? }
 
 Page<T: Json> is Json
 
+// This is read before the rest of a page, since one that reports an error may have any items, or
+// none.
+data Outcome is Json { error: json.RawJson? }
+
 // A server may send empty pages as it scans a sparse stretch, but not this many in a row.
 const max_idle_pages = 1000
 
@@ -64,6 +68,11 @@ fn Service.page<T: Json + Owned>(self, path: Url) -> Page<T> {
       fail ServiceError(
         "{@name} responded with {response.status}, and only a 200 is a whole answer"
       )
+    }
+
+    if response.parse_json<Outcome>().error is some(reason) and reason.text() != "null" {
+      message = reason.decode<Text>() catch _ { reason.json() }
+      fail ServiceError("{@name} reported an error: {message}")
     }
 
     response.parse_json<Page<T>>()
