@@ -1,6 +1,7 @@
 // These tests run the real main against fakes of both servers.
 import server/scenarios {
-  Behavior, Peers, checkpoint, peer_address, run_command, set_peer, set_peer_behavior,
+  Behavior, CommandResult, Peers, checkpoint, peer_address, run_command, set_peer,
+  set_peer_behavior,
 }
 import ./fake_servers { FakeServers, Gene, Lapse, Link, gene, link }
 import ./model { World, read_drawings, read_list, read_words }
@@ -266,6 +267,44 @@ test "an error of null is no error, and other unknown fields are skipped" {
     expect run.exit_code == 0 and run.stderr == ""
     expect run.stdout.contains("\n  ----------  blocks\n     >>>\n     G\n")
   })
+}
+
+// ## The row of blocks
+
+fn run_small(take links: List<Link>, take genes: List<Gene>) -> CommandResult {
+  Peers.set([main_link()] + links, genes)
+  var run = CommandResult {}
+  with_servers(() => run = run_command(small_command))
+  expect run.exit_code == 0
+  run
+}
+
+fn row_of(run: CommandResult) -> Text { read_drawings(run.stdout)[0].blocks else panic("no row") }
+
+test "a flipped block that loses isn't shown" {
+  run = run_small([link("a:31-60", "c:31-60", "-", 300)], [middle_gene()])
+  expect run.stdout.contains("\n  ----------  blocks\n     >>>\n     G\n")
+}
+
+test "bases that go somewhere better leave a blank, even with no feature on them" {
+  expect row_of(run_small([link("a:26-65", "d:1-40", score: 950)], [])) == "---   ----"
+}
+
+test "tied bases leave a blank" {
+  run = run_small([link("a:31-60", "d:1-30", score: 900)], [middle_gene()])
+  expect row_of(run) == "---   ----"
+  expect run.stdout.contains("(nothing to draw)")
+  expect run.stdout.contains("a:31-60  30  unmapped: 2 equally good destinations")
+  expect run.stderr == ""
+}
+
+test "blocks that agree don't tie, and a flipped block is shown just where it wins" {
+  links = [
+    link("a:1-50", "c:1-50", score: 900),
+    link("a:201-225", "c:71-95", "-", 10),
+    link("a:201-210", "d:1-10", score: 20),
+  ]
+  expect row_of(run_small(links, [middle_gene()])) == "-------xx-"
 }
 
 // ## Answers that disagree
