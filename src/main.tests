@@ -470,6 +470,13 @@ test "the bars, labels, edge marks and rows of blocks are the model's" (seed: u6
   expect read_drawings(output_for(world)) == world.drawings()
 }
 
+test "the row of blocks doesn't depend on the features or on --max-gap" (seed: u64) {
+  world = World.random(seed)
+  bare = World { ..world, genes: [], max_gap: each(0, 100) }
+  expect read_drawings(output_for(bare)).map(drawing => drawing.blocks)
+    == world.drawings().map(drawing => drawing.blocks)
+}
+
 test "the title gives the scale, and each tick is in the column that has its base" (seed: u64) {
   world = World.random(seed)
   lines = output_for(world).lines()

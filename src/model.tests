@@ -332,9 +332,16 @@ pub fn World.drawings(self) -> List<Drawing> {
 }
 
 fn World.block_row(self, edition: Str) -> Text {
-  cells = List.filled_by(@columns().size, column => {
-    here = @links.filter(link => link.edition == edition and @columns_of(link.to).has(column))
-    if here.is_empty() { " "[..] } else if here.any(link => link.strand == "-") { "x" } else { "-" }
+  var mapped = List<Spot>()
+  for link in @links {
+    for base in link.from.bases() {
+      if @best_spots(edition, link.from.sequence, base) is [spot] { mapped.push(spot) }
+    }
+  }
+
+  cells = @columns().map(bases => {
+    here = mapped.filter(spot => spot.sequence == @view.sequence and bases.has(spot.base))
+    if here.is_empty() { " "[..] } else if here.any(spot => spot.is_flipped) { "x" } else { "-" }
   })
 
   cells.join("")

@@ -21,6 +21,9 @@ def feature(sequence, start, length, edition="v1", track="genes"):
     return sequence, start, start + length, f"{sequence}_{start}", 0, "+", edition, track
 
 
+NO_GENES = [feature("elsewhere", 0, 1)]  # The server only knows a track that has a feature.
+
+
 # Each world is its blocks, its features and the command's arguments.
 
 def crowded_track(n):
@@ -46,6 +49,32 @@ def gene_in_tied_repeat(n):
 
 def gene_over_worse_repeat(n):
     return copies(n, score=0), [feature("a", 0, 900_000)], ["b:1-1000000", "genes@v1"]
+
+
+def ragged_in_figure(n, landing, score):
+    """Partial copies of a repeat with no gene, which all lead into the figure."""
+    starts = random.Random(1).sample(range(n), n)
+    blocks = [block(("a", start), ("b", landing(start)), n, score(start)) for start in starts]
+    return blocks, NO_GENES, [f"b:1-{n * 3}", "genes@v1"]
+
+
+def tied_repeat_in_figure(n):
+    return ragged_in_figure(n, landing=lambda start: start * 2, score=lambda _: 1)
+
+
+def ranked_repeat_in_figure(n):
+    return ragged_in_figure(n, landing=lambda start: start * 2, score=lambda start: start)
+
+
+def blocks_that_agree(n):
+    return ragged_in_figure(n, landing=lambda start: start, score=lambda _: 1)
+
+
+def fragments_of_repeat(n):
+    """Every other base of a repeat leads into the figure, and each is searched by itself."""
+    fragments = [block(("a", i * 2), ("b", i), 1, score=2) for i in range(n)]
+    others = [block(("a", 0), (f"copy{i}", 0), n * 2) for i in range(n)]
+    return fragments + others, NO_GENES, [f"b:1-{n}", "genes@v1", "--max-gap", "0"]
 
 
 def chain(n):
@@ -76,6 +105,10 @@ WORLDS = [
     (gene_beside_tied_repeat, 500),
     (gene_in_tied_repeat, 500),
     (gene_over_worse_repeat, 2000),
+    (tied_repeat_in_figure, 2000),
+    (ranked_repeat_in_figure, 2000),
+    (blocks_that_agree, 2000),
+    (fragments_of_repeat, 200),
     (many_genes, 10_000),
     (many_pieces, 10_000),
     (many_scaffolds, 200),
