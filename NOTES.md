@@ -1,7 +1,6 @@
 # Notes
 
 ## Open questions
-- **Should the row of blocks show only the winners?** It shows every block that leads into the figure. So a flipped block that loses puts `x` above a gene that isn't flipped, and one that loses to a block elsewhere puts `-` where nothing lands. Showing only winners would take more calls, for the stretches that have no features.
 - **Should a mismatched sequence name be an error?** If the features say `Chr1` and the blocks or the user say `chr1`, the track has "0 features" and the exit code is 0. That looks the same as an empty region, unless the servers answer 404 for a sequence that they don't know.
 
 ## Rules that must always hold
@@ -12,6 +11,7 @@
 5. No feature that belongs in the figure is left out.
 6. If a server fails or talks nonsense, I get an error, and not a figure that looks complete.
 7. If a server says that it failed, I get an error and no figure.
+8. The row of blocks marks a column only if some base really lands in it, and shows a flip only if one lands there flipped.
 
 ## Other rules that a user would notice
 - The servers speak the program's own protocol, which README.md gives. A token under any name but `next` isn't seen.
@@ -27,7 +27,8 @@
 - A feature that's wholly in a stretch that wasn't searched isn't mentioned. The report names the regions that were.
 - A track that's named twice is fetched once, and drawn twice.
 - Features with the same id, place and strand are one feature.
-- A column stands for a whole number of bases, so a figure may be narrower than `--width`. Where a flipped block shares a column, the row of blocks shows the flip.
+- A column stands for a whole number of bases, so a figure may be narrower than `--width`.
+- The block server is asked what starts from each searched region, even one with no features. Regions that are at most the figure's length apart share a question, whatever `--max-gap` is.
 - Names of sequences are compared exactly. A feature or block outside the region that was asked for is an error, and so is one with no bases, with an empty name for a sequence, or with a position above 2^53 - 1.
 - It's an error if a server sends an item in one answer, and leaves it out of another whose region it overlaps, or sends it there with any difference. Blocks are compared across all the tracks of an edition, and features within a track. Order and repeats don't matter.
 - A try gets 30 seconds, a page may be up to 16 MiB, and a server gets at most four calls at once.

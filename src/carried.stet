@@ -62,8 +62,8 @@ pub fn Carried.in_place(feature: Feature) -> Carried {
 // Features that are near each other, and a region that holds them all.
 pub data Group { region: Region, features: List<Feature> }
 
-// Widens the searched regions until they hold their features whole, and returns each that has any.
-pub fn group(features: [Feature], searched: [Region]) -> List<Group> {
+// Widens the regions until they hold their features whole. A group may have none.
+pub fn group(features: [Feature], around: [Region]) -> List<Group> {
   // Each feature is in a group whose region holds all of it, and no other feature is in any.
   claim every feature in features {
     any each in result { each.features.has(feature) }
@@ -81,7 +81,7 @@ pub fn group(features: [Feature], searched: [Region]) -> List<Group> {
     every each in result { each.features.all_distinct(feature => feature) }
   }
 
-  regions = search.merge(searched + features.map(feature => feature.region), 0)
+  regions = search.merge(around + features.map(feature => feature.region), 0)
   var groups = regions.map(region => Group { region, features: [] })
   for at, feature in features {
     invariant groups.size == regions.size and every i, each in groups { each.region == regions[i] }
@@ -103,7 +103,6 @@ pub fn group(features: [Feature], searched: [Region]) -> List<Group> {
     groups[home].features.push(feature)
   }
 
-  groups.retain(each => not each.features.is_empty())
   groups
 }
 

@@ -2,7 +2,7 @@
 import printf
 import unicode
 import ./atlas { Piece }
-import ./blocks { Block }
+import ./blocks { Landing }
 import ./genome { Region, Span, Strand }
 import ./scale { Scale, Width }
 import ./tracks { Track, View }
@@ -35,7 +35,7 @@ pub fn draw(view: View, tracks: [Track], width: Width) -> List<Text> {
   for track in tracks {
     lines.append(["", "{track.source}"])
     if track.conversion is some(conversion) {
-      lines.push(indent(block_row(conversion.into_view.items[0], view.region, scale)) + "  blocks")
+      lines.push(indent(block_row(conversion.landings, view.region, scale)) + "  blocks")
     }
 
     bars = bars_of(track, view.region, scale)
@@ -49,12 +49,12 @@ fn indent(line: Str) -> Text { " ".repeat(margin) + line }
 
 // Shows where the other edition lands, so that an empty stretch isn't mistaken for one without
 // genes. A flip wins a column that it shares.
-fn block_row(blocks: [Block], view: Region, scale: Scale) -> Text {
+fn block_row(landings: [Landing], view: Region, scale: Scale) -> Text {
   var cells = List.filled(scale.columns(), " "[..])
-  for block in blocks {
-    seen = block.target.intersection(view) else continue
+  for landing in landings {
+    seen = landing.region.intersection(view) else continue
     for column in scale.column(seen.start)..=scale.column(seen.end - 1) {
-      if block.is_flipped {
+      if landing.is_flipped {
         cells[column] = "x"
       } else if cells[column] == " " {
         cells[column] = "-"

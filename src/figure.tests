@@ -1,3 +1,4 @@
+import ./blocks { Block }
 import ./helpers { block, converted_track, region }
 
 // The lines of one track, drawn over b:11-30 with a base to a column.
@@ -31,7 +32,7 @@ test "features that touch are stacked, and those that run off an edge are marked
 test "a tied feature is drawn at neither destination" {
   blocks = [block("a:1-5", "b:11-15"), block("a:1-5", "b:21-25")]
   expect track_lines(blocks, [("g", "a:1-5", :forward)])
-    == ["  -----     -----       blocks", "  (nothing to draw)"]
+    == ["                        blocks", "  (nothing to draw)"]
 }
 
 test "wide and control characters in a label don't move its neighbor" {

@@ -1,5 +1,6 @@
 // Short ways to write regions, blocks and tracks in tests. Regions are counted from one.
 import ./answers { ask_about }
+import ./arrivals { all_arrivals }
 import ./atlas { Atlas }
 import ./blocks { Block }
 import ./carried { Carried }
@@ -19,12 +20,14 @@ pub fn converted_track(blocks: List<Block>, features: [(Str, Str, Strand)]) -> T
     Carried.through(Atlas(feature.region, blocks, [feature.region]), feature)
   })
 
+  from_old = ask_about([region("a:1-100")], _ => blocks)
   Track {
     source: Source { track: "genes", edition: "v1" },
     conversion: Conversion {
       searched: blocks.map(each => each.source),
       into_view: ask_about([region("b:1-100")], _ => blocks),
-      from_features: ask_about([region("a:1-100")], _ => blocks),
+      landings: all_arrivals(from_old, region("b:1-100")),
+      from_old,
     },
     features: carried,
   }

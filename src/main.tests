@@ -48,7 +48,7 @@ const whole_output = """
      same
 
   genes@v1
-    ----------xxxxxxxxxx  --------  blocks
+    ----------xxxxxxxxxx  ---       blocks
      >>>>   >>
      same   torn[1/3]
               <<<<   <<<
@@ -353,6 +353,15 @@ test "a rival outside the figure that's sent for one gene and not for another is
     "c:1-20 genes@v1",
     Lapse { asking: [("side", "from"), ("start", start)], items: [1] },
     "the block server sent the block from a:1-100 to d:1-100, but not for a:{start}-{end}",
+  )
+}
+
+test "an answer for a region with no features is checked too" {
+  Peers.set([link("a:1-10", "c:1-10"), link("s:1-10", "c:11-20")], [gene("v1", "g", "a:1-5")])
+  expect_refusal(
+    "c:1-20 genes@v1",
+    Lapse { asking: [("side", "from"), ("sequence", "s")], items: [0] },
+    "the block server sent the block from s:1-10 to c:11-20, but not for s:1-10",
   )
 }
 

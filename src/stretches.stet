@@ -83,7 +83,7 @@ pub fn settle(sequence: Sequence, span: Span, blocks: [Block], wanted: [Region])
 
 // Returns the blocks that reach into the span, apart from those that lose to one that covers all of
 // it. Otherwise a repeat's many worse copies would be carried into every half.
-fn contenders(sequence: Str, span: Span, blocks: [Block]) -> List<Block> {
+pub fn contenders(sequence: Str, span: Span, blocks: [Block]) -> List<Block> {
   claim are_contenders(result, blocks, sequence, span)
   claim every block in result {
     block.source.sequence == sequence and not is_beaten(block, result, sequence, span)

@@ -1,9 +1,10 @@
 // Gathers one track of the figure from the two servers.
 import ./answers { Answers, Omission, ask_about }
+import ./arrivals { all_arrivals }
 import ./block_server {
   BlockServer, Side, block_server_has, is_block_answer, was_always_sent, was_ever_sent,
 }
-import ./blocks { Block }
+import ./blocks { Block, Landing }
 import ./carried { Carried, are_block_answers, carry_all, group }
 import ./feature_server { FeatureServer, feature_server_has, is_feature_answer }
 import ./genome { Feature, Position, Region }
@@ -29,23 +30,23 @@ pub Source is FromText {
   }
 }
 
-// The regions of another edition that were searched, the blocks that lead into the view, and those
-// that start from where the features are.
+// The regions of another edition that were searched, the blocks that lead into the view, those that
+// start from around the searched regions, and where the bases that they map land.
 pub data Conversion {
   searched: List<Region>,
   into_view: Answers<Block>,
-  from_features: Answers<Block>,
+  from_old: Answers<Block>,
+  landings: List<Landing>,
 }
 
 spec fn Conversion.was_sent(self, block: Block) -> Bool {
   (any answer in @into_view.items { answer.has(block) })
-    or any answer in @from_features.items { answer.has(block) }
+    or any answer in @from_old.items { answer.has(block) }
 }
 
 // The block is in all of these answers that it belongs in.
 spec fn Conversion.has_everywhere(self, block: Block) -> Bool {
-  @into_view.has_everywhere(block, block.target)
-    and @from_features.has_everywhere(block, block.source)
+  @into_view.has_everywhere(block, block.target) and @from_old.has_everywhere(block, block.source)
 }
 
 // A track of the figure's own edition has no conversion.
@@ -142,16 +143,18 @@ pub fn Servers.track(self, source: Source, view: View, max_gap: Position) -> Tra
   into_view = @blocks_in(source, view, :to, [view.region])
   searched = search.old_regions(view.region, into_view.items[0], max_gap)
   found = @features_in(source, searched)
-  groups = group(found, searched)
 
-  // The blocks so far are only those that lead into the view. A feature may reach past them, or
-  // have as good a destination somewhere else, so ask again for all that start from where it is.
-  from_features = @blocks_in(source, view, :from, groups.map(each => each.region))
-  conversion = Conversion { searched, into_view, from_features }
+  // The blocks so far are only those that lead into the view. A feature may reach past them, and a
+  // base may have as good a destination elsewhere, so ask again for all that start from there. Near
+  // regions share a question even if `max_gap` is small, or each could be sent a repeat's copies.
+  groups = group(found, search.merge(searched, view.region.span.length()))
+  from_old = @blocks_in(source, view, :from, groups.map(each => each.region))
+  landings = all_arrivals(from_old, view.region)
+  conversion = Conversion { searched, into_view, from_old, landings }
   conversion.check_against(conversion.into_view.items)
-  conversion.check_against(conversion.from_features.items)
+  conversion.check_against(conversion.from_old.items)
 
-  features = carry_all(groups, conversion.from_features)
+  features = carry_all(groups, conversion.from_old)
   prove every blocks: List<Block> {
     if block_server_has(blocks) {
       every feature: Feature {
@@ -237,7 +240,7 @@ fn blocks_of(tracks: [Track], edition: Str) -> List<Block> {
 fn Conversion.blocks(self) -> List<Block> {
   claim every block: Block { result.has(block) == @was_sent(block) }
 
-  @into_view.items.flat_map(answer => answer) + @from_features.items.flat_map(answer => answer)
+  @into_view.items.flat_map(answer => answer) + @from_old.items.flat_map(answer => answer)
 }
 
 // Fails if one of these answers lacks a known block that belongs in it.
@@ -247,7 +250,7 @@ fn Conversion.check_against(self, known: [List<Block>]) {
   }
 
   omission = @into_view.find_omission(known, block => block.target)
-    else @from_features.find_omission(known, block => block.source)
+    else @from_old.find_omission(known, block => block.source)
   if omission is some(Omission { item, region }) {
     fail ServiceError(
       "the block server sent the block from {item.source} to {item.target}, but not for {region}"
