@@ -2,48 +2,255 @@
 // them. An atlas would keep every destination of a tie, but here it's enough to know of two.
 import ./answers { Answers }
 import ./blocks { Block, Landing }
+import ./carried { are_block_answers }
 import ./genome { Position, Region, Span }
-import ./stretches { contenders }
+import ./search
+import ./stretches { are_contenders, contenders, is_beaten, is_best }
+
+// A base of the figure's edition, and which way round an old base gets there.
+pub data Spot { sequence: Text, base: Int, is_flipped: Bool }
+
+spec fn sends(block: Block, base: Int, spot: Spot) -> Bool {
+  block.target.sequence == spot.sequence
+    and block.destination(base) == spot.base
+    and block.is_flipped == spot.is_flipped
+}
+
+// Some block covers the old base, and all the best ones send it to the spot.
+pub spec fn is_mapped(blocks: [Block], sequence: Str, base: Int, spot: Spot) -> Bool {
+  (any block in blocks { is_best(block, blocks, sequence, base) }) and every block in blocks {
+    if is_best(block, blocks, sequence, base) { sends(block, base, spot) }
+  }
+}
+
+spec fn is_mapped_from(blocks: [Block], region: Region, spot: Spot) -> Bool {
+  any base in region.span.start..region.span.end { is_mapped(blocks, region.sequence, base, spot) }
+}
+
+spec fn is_landed_on(landings: [Landing], spot: Spot) -> Bool {
+  any landing in landings {
+    landing.region.has(spot.sequence, spot.base) and landing.is_flipped == spot.is_flipped
+  }
+}
+
+// The landings cover each spot of the view that some old base is mapped to, and no other.
+pub spec fn are_arrivals(landings: [Landing], blocks: [Block], view: Region) -> Bool {
+  every spot: Spot {
+    if view.has(spot.sequence, spot.base) {
+      is_landed_on(landings, spot) == any sequence: Text {
+        any base: Int { is_mapped(blocks, sequence, base, spot) }
+      }
+    }
+  }
+}
+
+// The regions hold each base that any block sends into the view.
+pub spec fn hold_origins(regions: [Region], blocks: [Block], view: Region) -> Bool {
+  every sequence: Text {
+    every base: Int {
+      if search.reaches(view, blocks, sequence, base) { search.holds(regions, sequence, base) }
+    }
+  }
+}
 
 // `answers` has the blocks that start from each of its regions.
 pub fn all_arrivals(answers: Answers<Block>, view: Region) -> List<Landing> {
+  claim every blocks: List<Block> {
+    if are_block_answers(answers, blocks, :from) and hold_origins(answers.regions, blocks, view) {
+      are_arrivals(result, blocks, view)
+    }
+  }
+
   var landings = List<Landing>()
-  for at, region in answers.regions { landings.append(arrivals(region, answers.items[at], view)) }
+  for at, region in answers.regions {
+    invariant every spot: Spot {
+      if view.has(spot.sequence, spot.base) {
+        is_landed_on(landings, spot)
+          == any i in 0..at { is_mapped_from(answers.items[i], answers.regions[i], spot) }
+      }
+    }
+
+    landings.append(arrivals(region, answers.items[at], view))
+  }
+
   landings
 }
 
 // Returns where the region's mapped bases land. Those that land outside the view may be left out.
 fn arrivals(region: Region, blocks: [Block], view: Region) -> List<Landing> {
-  nearby = thin_out(region.span, contenders(region.sequence, region.span, blocks))
-  if not nearby.any(block => block.target.overlaps(view)) { return [] }
+  claim every spot: Spot {
+    if view.has(spot.sequence, spot.base) {
+      is_landed_on(result, spot) == is_mapped_from(blocks, region, spot)
+    }
+  }
+
+  nearby = contenders(region.sequence, region.span, blocks)
+  kept = thin_out(nearby, region)
+  proof judged_alike_without_the_rest(kept, nearby, blocks, region)
+  if not kept.any(block => block.target.overlaps(view)) { return [] }
 
   // Cutting at the middle one of the blocks' ends leaves half of them on each side.
-  ends = ends_inside(region.span, nearby).sorted()
+  ends = ends_inside(region.span, kept).sorted()
   if ends.get(ends.size / 2) is some(middle) {
     left = Region { ..region, span: Span { ..region.span, end: middle } }
     right = Region { ..region, span: Span { ..region.span, start: middle } }
-    return arrivals(left, nearby, view) + arrivals(right, nearby, view)
+    return arrivals(left, kept, view) + arrivals(right, kept, view)
   }
 
-  [winner] = nearby else return []
-  [winner.move().apply(region.span)]
+  prove every block in kept { block.source.contains(region) }
+  [winner] = kept else {
+    proof tie_maps_nothing(kept, region)
+    return []
+  }
+
+  landing = winner.move().apply(region.span)
+  proof winner_lands(kept, landing, region)
+  [landing]
 }
 
-// Of the contenders that cover the whole span, which all have one score, keeps the first and one
-// that disagrees with it. Otherwise a repeat's many tied copies would be carried into every half.
-fn thin_out(span: Span, take nearby: List<Block>) -> List<Block> {
-  first = nearby.first_where(block => block.source.span.contains(span)) else return nearby
-  rival = nearby.first_where(block => {
-    block.source.span.contains(span) and block.move() != first.move()
-  })
+// Of the contenders that cover the whole region, keeps just the first, and one that disagrees with
+// it. Otherwise a repeat's many tied copies would be carried into every half.
+fn thin_out(nearby: [Block], region: Region) -> List<Block> {
+  claim is_thinned(result, nearby, region)
+  claim if (every block in result { block.source.contains(region) }) {
+    result.size <= 1 or (result.size == 2 and result[0].move() != result[1].move())
+  }
 
-  var kept = nearby.filter(block => not block.source.span.contains(span))
+  var kept = nearby.filter(block => not block.source.contains(region))
+  first = nearby.first_where(block => block.source.contains(region)) else return kept
+  rival =
+    nearby.first_where(block => block.source.contains(region) and block.move() != first.move())
+  prove if kept.size > 0 { not kept[0].source.contains(region) }
   kept.push(first)
   if rival is some(block) { kept.push(block) }
   kept
 }
 
+// `kept` is some of the blocks. Each of the others covers the region, and so does a kept one that
+// agrees with it, or else two that disagree with each other.
+spec fn is_thinned(kept: [Block], blocks: [Block], region: Region) -> Bool {
+  (every block in kept { blocks.has(block) }) and every block in blocks {
+    kept.has(block)
+      or (block.source.contains(region) and any a in kept {
+        any b in kept {
+          a.source.contains(region)
+            and b.source.contains(region)
+            and (a.move() == block.move() or a.move() != b.move())
+        }
+      })
+  }
+}
+
 fn ends_inside(span: Span, blocks: [Block]) -> List<Position> {
+  claim every end in result { span.start < end < span.end }
+  claim if result.is_empty() {
+    every block in blocks {
+      if block.source.span.overlaps(span) { block.source.span.contains(span) }
+    }
+  }
+
   ends = blocks.map(block => block.source.span.start) + blocks.map(block => block.source.span.end)
   ends.filter(end => span.start < end < span.end)
+}
+
+// ## Lemmas
+
+// Each base of the region is mapped to the same spot by both lists, or by neither.
+spec fn judge_alike(these: [Block], those: [Block], region: Region) -> Bool {
+  every base in region.span.start..region.span.end {
+    every spot: Spot {
+      is_mapped(these, region.sequence, base, spot) == is_mapped(those, region.sequence, base, spot)
+    }
+  }
+}
+
+proof fn judged_alike_without_the_rest(
+  kept: [Block],
+  nearby: [Block],
+  blocks: [Block],
+  region: Region,
+) {
+  require are_contenders(nearby, blocks, region.sequence, region.span)
+  require every block in nearby { not is_beaten(block, nearby, region.sequence, region.span) }
+  require is_thinned(kept, nearby, region)
+  claim judge_alike(kept, blocks, region)
+
+  contenders_judge_alike(nearby, blocks, region)
+  prove every base in region.span.start..region.span.end {
+    every spot: Spot {
+      is_mapped(kept, region.sequence, base, spot) == is_mapped(nearby, region.sequence, base, spot)
+    }
+  } by {
+    two_of_a_tie_are_enough(kept, nearby, region, base, spot)
+  }
+}
+
+proof fn contenders_judge_alike(nearby: [Block], blocks: [Block], region: Region) {
+  require are_contenders(nearby, blocks, region.sequence, region.span)
+  claim judge_alike(nearby, blocks, region)
+}
+
+proof fn two_of_a_tie_are_enough(
+  kept: [Block],
+  nearby: [Block],
+  region: Region,
+  base: Int,
+  spot: Spot,
+) {
+  require every block in nearby { not is_beaten(block, nearby, region.sequence, region.span) }
+  require is_thinned(kept, nearby, region), region.span.has(base)
+  claim is_mapped(kept, region.sequence, base, spot)
+    == is_mapped(nearby, region.sequence, base, spot)
+
+  prove every a in nearby {
+    every b in nearby {
+      if a.source.contains(region) and b.source.contains(region) { a.score == b.score }
+    }
+  }
+
+  prove every block in kept {
+    is_best(block, kept, region.sequence, base) == is_best(block, nearby, region.sequence, base)
+  }
+
+  prove every a in nearby {
+    every b in nearby {
+      if sends(a, base, spot) { sends(b, base, spot) == (a.move() == b.move()) }
+    }
+  }
+}
+
+proof fn tie_maps_nothing(blocks: [Block], region: Region) {
+  require blocks.size == 2, blocks[0].move() != blocks[1].move(), blocks[0].score == blocks[1].score
+  require every block in blocks { block.source.contains(region) }
+  claim every spot: Spot { not is_mapped_from(blocks, region, spot) }
+}
+
+proof fn winner_lands(blocks: [Block], landing: Landing, region: Region) {
+  require blocks.size == 1, blocks[0].source.contains(region)
+  require landing.region.sequence == blocks[0].target.sequence,
+    landing.is_flipped == blocks[0].is_flipped
+  require landing.region.span.length() == region.span.length()
+  require every base: Int {
+    landing.position(base - region.span.start) == blocks[0].destination(base)
+  }
+
+  claim every spot: Spot {
+    is_landed_on([landing], spot) == is_mapped_from(blocks, region, spot)
+  }
+
+  prove every spot: Spot {
+    if is_landed_on([landing], spot) {
+      is_mapped(
+        blocks,
+        region.sequence,
+        region.span.start
+          + if landing.is_flipped {
+            landing.region.span.end - 1 - spot.base
+          } else {
+            spot.base - landing.region.span.start
+          },
+        spot,
+      )
+    }
+  }
 }

@@ -75,6 +75,10 @@ pub fn group(features: [Feature], around: [Region]) -> List<Group> {
     }
   }
 
+  claim every region in around {
+    any each in result { each.region.contains(region) }
+  }
+
   // No feature is in two groups, or twice in one.
   claim search.are_apart(result.map(each => each.region), 0)
   claim if features.all_distinct(feature => feature) {

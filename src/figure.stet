@@ -47,22 +47,98 @@ pub fn draw(view: View, tracks: [Track], width: Width) -> List<Text> {
 
 fn indent(line: Str) -> Text { " ".repeat(margin) + line }
 
+table Mark | sign: Str {
+  blank    | " "
+  same     | "-"
+  flipped  | "x"
+}
+
 // Shows where the other edition lands, so that an empty stretch isn't mistaken for one without
-// genes. A flip wins a column that it shares.
+// genes.
 fn block_row(landings: [Landing], view: Region, scale: Scale) -> Text {
-  var cells = List.filled(scale.columns(), " "[..])
-  for landing in landings {
+  marks(landings, view, scale).map(mark => mark.sign).join("")
+}
+
+// A flip wins a column that it shares.
+fn marks(landings: [Landing], view: Region, scale: Scale) -> List<Mark> {
+  require scale.span == view.span
+  claim result.size == scale.columns()
+  claim every column, mark in result { mark == mark_for(landings, view, scale, column) }
+
+  var cells = List.filled(scale.columns(), Mark.blank)
+  for at, landing in landings {
+    invariant cells.size == scale.columns()
+    invariant every column, mark in cells { mark == mark_for(landings[..at], view, scale, column) }
+
     seen = landing.region.intersection(view) else continue
-    for column in scale.column(seen.start)..=scale.column(seen.end - 1) {
+    (first, last) = (scale.column(seen.start), scale.column(seen.end - 1))
+    prove every column: Int {
+      is_in_column(landing, view, scale, column) == (first <= column <= last)
+    } by {
+      columns_run_from_end_to_end(landing, view, scale, seen, first, last, column)
+    }
+
+    for column in first..last + 1 {
+      invariant cells.size == scale.columns()
+      invariant every i, mark in cells {
+        mark == mark_for(landings[..if i < column { at + 1 } else { at }], view, scale, i)
+      }
+
       if landing.is_flipped {
-        cells[column] = "x"
-      } else if cells[column] == " " {
-        cells[column] = "-"
+        cells[column] = :flipped
+      } else if cells[column] == :blank {
+        cells[column] = :same
       }
     }
   }
 
-  cells.join("")
+  cells
+}
+
+spec fn mark_for(landings: [Landing], view: Region, scale: Scale, column: Int) -> Mark {
+  if (any landing in landings {
+    landing.is_flipped and is_in_column(landing, view, scale, column)
+  }) {
+    :flipped
+  } else if (any landing in landings { is_in_column(landing, view, scale, column) }) {
+    :same
+  } else {
+    :blank
+  }
+}
+
+proof fn columns_run_from_end_to_end(
+  landing: Landing,
+  view: Region,
+  scale: Scale,
+  seen: Span,
+  first: Int,
+  last: Int,
+  column: Int,
+) {
+  require landing.region.intersection(view) == seen
+  require first * scale.bases_per_column
+    <= seen.start - view.span.start
+    < (first + 1) * scale.bases_per_column
+  require last * scale.bases_per_column
+    <= seen.end - 1 - view.span.start
+    < (last + 1) * scale.bases_per_column
+  claim is_in_column(landing, view, scale, column) == (first <= column <= last)
+
+  prove if first <= column <= last {
+    landing.region.has(
+      view.sequence,
+      max(seen.start, view.span.start + column * scale.bases_per_column),
+    )
+  }
+}
+
+// One of the bases that the column stands for is landed on.
+spec fn is_in_column(landing: Landing, view: Region, scale: Scale, column: Int) -> Bool {
+  start = view.span.start + column * scale.bases_per_column
+  any base in start..start + scale.bases_per_column {
+    view.span.has(base) and landing.region.has(view.sequence, base)
+  }
 }
 
 // Returns the bases of the view that the piece is drawn on, if it's drawn.

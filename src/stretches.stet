@@ -102,7 +102,7 @@ pub fn contenders(sequence: Str, span: Span, blocks: [Block]) -> List<Block> {
 }
 
 // One of the rivals is better than the block, and covers the whole span.
-spec fn is_beaten(block: Block, rivals: [Block], sequence: Str, span: Span) -> Bool {
+pub spec fn is_beaten(block: Block, rivals: [Block], sequence: Str, span: Span) -> Bool {
   any rival in rivals {
     rival.source.sequence == sequence
       and rival.source.span.contains(span)
@@ -111,7 +111,7 @@ spec fn is_beaten(block: Block, rivals: [Block], sequence: Str, span: Span) -> B
 }
 
 // `nearby` is some of the blocks, and each of the others misses the span or is beaten there.
-spec fn are_contenders(nearby: [Block], blocks: [Block], sequence: Str, span: Span) -> Bool {
+pub spec fn are_contenders(nearby: [Block], blocks: [Block], sequence: Str, span: Span) -> Bool {
   (every block in nearby { blocks.has(block) }) and every block in blocks {
     if block.source.sequence == sequence and block.source.span.overlaps(span) {
       nearby.has(block) or is_beaten(block, nearby, sequence, span)

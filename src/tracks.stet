@@ -1,6 +1,6 @@
 // Gathers one track of the figure from the two servers.
 import ./answers { Answers, Omission, ask_about }
-import ./arrivals { all_arrivals }
+import ./arrivals { all_arrivals, are_arrivals, hold_origins }
 import ./block_server {
   BlockServer, Side, block_server_has, is_block_answer, was_always_sent, was_ever_sent,
 }
@@ -84,6 +84,14 @@ pub fn Servers.track(self, source: Source, view: View, max_gap: Position) -> Tra
     }
   }
 
+  // So is every base that arrives in the view, whether or not a feature is on it.
+  claim every blocks: List<Block> {
+    if succeeds and source.edition != view.edition and block_server_has(blocks) {
+      result.conversion is some(conversion)
+        and are_arrivals(conversion.landings, blocks, view.region)
+    }
+  }
+
   // The track has every feature on the server that belongs in the figure, and no other.
   claim every blocks: List<Block> {
     every features: List<Feature> {
@@ -149,6 +157,19 @@ pub fn Servers.track(self, source: Source, view: View, max_gap: Position) -> Tra
   // regions share a question even if `max_gap` is small, or each could be sent a repeat's copies.
   groups = group(found, search.merge(searched, view.region.span.length()))
   from_old = @blocks_in(source, view, :from, groups.map(each => each.region))
+  prove every blocks: List<Block> {
+    if block_server_has(blocks) { hold_origins(from_old.regions, blocks, view.region) }
+  } by {
+    origins_are_asked_about(
+      view.region,
+      blocks,
+      into_view.items[0],
+      max_gap,
+      searched,
+      from_old.regions,
+    )
+  }
+
   landings = all_arrivals(from_old, view.region)
   conversion = Conversion { searched, into_view, from_old, landings }
   conversion.check_against(conversion.into_view.items)
@@ -379,6 +400,35 @@ proof fn search_finds_what_belongs(
           max(feature.region.span.start, region.span.start),
         )
       }
+    }
+  }
+}
+
+proof fn origins_are_asked_about(
+  view: Region,
+  blocks: [Block],
+  answer: [Block],
+  max_gap: Position,
+  searched: [Region],
+  asked: [Region],
+) {
+  require is_block_answer(answer, blocks, :to, view)
+  require every sequence: Text {
+    every base: Int {
+      search.holds(searched, sequence, base)
+        == search.is_wanted(view, answer, max_gap, sequence, base)
+    }
+  }
+
+  require every region in searched {
+    any whole in asked { whole.contains(region) }
+  }
+
+  claim hold_origins(asked, blocks, view)
+
+  prove every sequence: Text {
+    every base: Int {
+      search.reaches(view, blocks, sequence, base) == search.reaches(view, answer, sequence, base)
     }
   }
 }
