@@ -287,7 +287,8 @@ test "a flipped block that loses isn't shown" {
 }
 
 test "bases that go somewhere better leave a blank, even with no feature on them" {
-  expect row_of(run_small([link("a:26-65", "d:1-40", score: 950)], [])) == "---   ----"
+  run = run_small([link("a:26-65", "d:1-40", score: 950)], [])
+  expect row_of(run) == "---   ----" and run.stderr == warning("genes@v1")
 }
 
 test "tied bases leave a blank" {
@@ -305,6 +306,44 @@ test "blocks that agree don't tie, and a flipped block is shown just where it wi
     link("a:201-210", "d:1-10", score: 20),
   ]
   expect row_of(run_small(links, [middle_gene()])) == "-------xx-"
+}
+
+// ## Tracks with no features
+
+fn warning(source: Str) -> Text {
+  "twomaps: warning: {source} has no features here; check that track and sequence names match exactly\n"
+}
+
+test "a sequence that's spelled another way gets one warning, and the same figure" {
+  Peers.set([main_link()], [gene("v1", "G", "A:31-60")])
+  with_servers(() => {
+    run = run_command("{small_command} genes@v1")
+    expect run.exit_code == 0 and run.stderr == warning("genes@v1")
+    expect run.stdout == """
+      c:1-100 in v2, 10 bases to a column
+
+        1
+        |.........
+
+      genes@v1
+        ----------  blocks
+        (nothing to draw)
+
+      genes@v1
+        ----------  blocks
+        (nothing to draw)
+
+      Key  > forward   < reverse   = no direction   ~ runs off the edge   [2/3] piece 2 of 3
+           Blocks: - same direction   x flipped   blank: nothing lands here
+
+      genes@v1: 0 features, 0 bases = 0 mapped + 0 unmapped
+        searched a:1-100
+
+      genes@v1: 0 features, 0 bases = 0 mapped + 0 unmapped
+        searched a:1-100
+
+      """
+  })
 }
 
 // ## Answers that disagree
