@@ -346,6 +346,13 @@ test "a sequence that's spelled another way gets one warning, and the same figur
   })
 }
 
+test "there's no warning if a later track fails" {
+  with_servers(() => {
+    run = run_command("-e v2 c:1-100 genes@v2 typo@v2")
+    expect run.exit_code == 1 and not run.stderr.contains("warning")
+  })
+}
+
 // ## Answers that disagree
 
 fn expect_refusal(arguments: Str, take lapse: Lapse, complaint: Str, source: Str = "genes@v1") {
@@ -501,7 +508,8 @@ fn output_for(world: World) -> Text {
   var output = ""
   with_servers(() => {
     run = run_command(world.command())
-    expect run.exit_code == 0 and run.stderr == ""
+    expect run.exit_code == 0
+    expect run.stderr == world.empty_tracks().map(source => warning(source)).join("")
     output = run.stdout
   })
 
@@ -523,6 +531,12 @@ test "the row of blocks doesn't depend on the features or on --max-gap" (seed: u
   bare = World { ..world, genes: [], max_gap: each(0, 100) }
   expect read_drawings(output_for(bare)).map(drawing => drawing.blocks)
     == world.drawings().map(drawing => drawing.blocks)
+}
+
+test "tracks that are named again are listed again, and warned about once" (seed: u64) {
+  once = World.random(seed)
+  twice = World { ..once, sources: once.sources + once.sources.reversed() }
+  expect read_list(output_for(twice)) == twice.list()
 }
 
 test "the title gives the scale, and each tick is in the column that has its base" (seed: u64) {

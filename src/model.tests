@@ -204,6 +204,16 @@ fn World.found(self, track: Str, edition: Str) -> List<Gene> {
   })
 }
 
+// The tracks to warn about, each once, in the order that they were first named.
+pub fn World.empty_tracks(self) -> List<Text> {
+  var names = List<Text>()
+  for (track, edition) in @sources {
+    if @found(track, edition).is_empty() { names.push_unique("{track}@{edition}") }
+  }
+
+  names
+}
+
 // ## The list
 
 // Its lines, with no blank ones, a single space between words, and a tie's destinations sorted.
