@@ -1,7 +1,7 @@
 # Notes
 
 ## Open questions
-- **Should a mismatched sequence name be an error?** If the features say `Chr1` and the blocks or the user say `chr1`, the track has "0 features" and the exit code is 0. That looks the same as an empty region, unless the servers answer 404 for a sequence that they don't know.
+None.
 
 ## Rules that must always hold
 1. Every base of a feature is either mapped or reported as unmapped, once, so the lengths add up exactly.

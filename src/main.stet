@@ -47,7 +47,7 @@ fn main() -> u8 {
   // Nothing is printed after a track has failed, and nothing is fetched once printing has begun.
   claim before Console.print(_) { Servers.track never failed and tracks.compare(_) returned _ }
 
-  claim never uses Stdout except [Console.print, cli.read, cli.report]
+  claim never uses Stdout except [Console.print, Stdout.flush, cli.read, cli.report]
   claim before Servers.track(_, _, _, _) { Console.print never called }
   claim if result == 0 { Servers.track never failed and tracks.compare never failed }
 
@@ -87,7 +87,21 @@ fn main() -> u8 {
   // The names in these lines came from the servers.
   for line in lines { Console.print(printf.replace_control_chars(line)) }
 
+  // There's no warning about a figure that couldn't be written.
+  if Stdout.flush() is :done { warn_of_empty(gathered) }
+
   0
+}
+
+// A name that's spelled another way on a server looks the same as a region with no features.
+fn warn_of_empty(tracks: [Track]) {
+  empty = tracks.filter_map(track => if track.features.is_empty() { track.source } else { none })
+  for source in Set.of(empty) {
+    name = printf.replace_control_chars("{source}")
+    io.print_error(
+      "twomaps: warning: {name} has no features here; check that track and sequence names match exactly"
+    )
+  }
 }
 
 fn refuse(source: Source, error: ServiceError) -> u8 {
