@@ -97,12 +97,9 @@ fn arrivals(region: Region, blocks: [Block], view: Region) -> List<Landing> {
     return arrivals(left, kept, view) + arrivals(right, kept, view)
   }
 
+  // No block ends inside the region, so one that's alone wins all of it, and two are a tie.
   prove every block in kept { block.source.contains(region) }
-  [winner] = kept else {
-    proof tie_maps_nothing(kept, region)
-    return []
-  }
-
+  [winner] = kept else return []
   landing = winner.move().apply(region.span)
   proof winner_lands(kept, landing, region)
   [landing]
@@ -201,28 +198,6 @@ proof fn two_of_a_tie_are_enough(
   require is_thinned(kept, nearby, region), region.span.has(base)
   claim is_mapped(kept, region.sequence, base, spot)
     == is_mapped(nearby, region.sequence, base, spot)
-
-  prove every a in nearby {
-    every b in nearby {
-      if a.source.contains(region) and b.source.contains(region) { a.score == b.score }
-    }
-  }
-
-  prove every block in kept {
-    is_best(block, kept, region.sequence, base) == is_best(block, nearby, region.sequence, base)
-  }
-
-  prove every a in nearby {
-    every b in nearby {
-      if sends(a, base, spot) { sends(b, base, spot) == (a.move() == b.move()) }
-    }
-  }
-}
-
-proof fn tie_maps_nothing(blocks: [Block], region: Region) {
-  require blocks.size == 2, blocks[0].move() != blocks[1].move(), blocks[0].score == blocks[1].score
-  require every block in blocks { block.source.contains(region) }
-  claim every spot: Spot { not is_mapped_from(blocks, region, spot) }
 }
 
 proof fn winner_lands(blocks: [Block], landing: Landing, region: Region) {

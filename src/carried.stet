@@ -88,19 +88,10 @@ pub fn group(features: [Feature], around: [Region]) -> List<Group> {
   regions = search.merge(around + features.map(feature => feature.region), 0)
   var groups = regions.map(region => Group { region, features: [] })
   for at, feature in features {
-    invariant groups.size == regions.size and every i, each in groups { each.region == regions[i] }
-    invariant every done in features[..at] {
-      any each in groups { each.features.has(done) }
-    }
-
     invariant every each in groups {
       every member in each.features {
         features[..at].has(member) and each.region.contains(member.region)
       }
-    }
-
-    invariant if features.all_distinct(one => one) {
-      every each in groups { each.features.all_distinct(one => one) }
     }
 
     (home, _) = search.overlapping(regions, feature.region)

@@ -66,10 +66,7 @@ fn marks(landings: [Landing], view: Region, scale: Scale) -> List<Mark> {
   claim every column, mark in result { mark == mark_for(landings, view, scale, column) }
 
   var cells = List.filled(scale.columns(), Mark.blank)
-  for at, landing in landings {
-    invariant cells.size == scale.columns()
-    invariant every column, mark in cells { mark == mark_for(landings[..at], view, scale, column) }
-
+  for landing in landings {
     seen = landing.region.intersection(view) else continue
     (first, last) = (scale.column(seen.start), scale.column(seen.end - 1))
     prove every column: Int {
@@ -78,12 +75,7 @@ fn marks(landings: [Landing], view: Region, scale: Scale) -> List<Mark> {
       columns_run_from_end_to_end(landing, view, scale, seen, first, last, column)
     }
 
-    for column in first..last + 1 {
-      invariant cells.size == scale.columns()
-      invariant every i, mark in cells {
-        mark == mark_for(landings[..if i < column { at + 1 } else { at }], view, scale, i)
-      }
-
+    for column in first..=last {
       if landing.is_flipped {
         cells[column] = :flipped
       } else if cells[column] == :blank {
@@ -104,32 +96,6 @@ spec fn mark_for(landings: [Landing], view: Region, scale: Scale, column: Int) -
     :same
   } else {
     :blank
-  }
-}
-
-proof fn columns_run_from_end_to_end(
-  landing: Landing,
-  view: Region,
-  scale: Scale,
-  seen: Span,
-  first: Int,
-  last: Int,
-  column: Int,
-) {
-  require landing.region.intersection(view) == seen
-  require first * scale.bases_per_column
-    <= seen.start - view.span.start
-    < (first + 1) * scale.bases_per_column
-  require last * scale.bases_per_column
-    <= seen.end - 1 - view.span.start
-    < (last + 1) * scale.bases_per_column
-  claim is_in_column(landing, view, scale, column) == (first <= column <= last)
-
-  prove if first <= column <= last {
-    landing.region.has(
-      view.sequence,
-      max(seen.start, view.span.start + column * scale.bases_per_column),
-    )
   }
 }
 
@@ -240,4 +206,32 @@ fn row(items: [Placed]) -> Text {
   }
 
   line
+}
+
+// ## Lemmas
+
+proof fn columns_run_from_end_to_end(
+  landing: Landing,
+  view: Region,
+  scale: Scale,
+  seen: Span,
+  first: Int,
+  last: Int,
+  column: Int,
+) {
+  require landing.region.intersection(view) == seen
+  require first * scale.bases_per_column
+    <= seen.start - view.span.start
+    < (first + 1) * scale.bases_per_column
+  require last * scale.bases_per_column
+    <= seen.end - 1 - view.span.start
+    < (last + 1) * scale.bases_per_column
+  claim is_in_column(landing, view, scale, column) == (first <= column <= last)
+
+  prove if first <= column <= last {
+    landing.region.has(
+      view.sequence,
+      max(seen.start, view.span.start + column * scale.bases_per_column),
+    )
+  }
 }

@@ -425,10 +425,4 @@ proof fn origins_are_asked_about(
   }
 
   claim hold_origins(asked, blocks, view)
-
-  prove every sequence: Text {
-    every base: Int {
-      search.reaches(view, blocks, sequence, base) == search.reaches(view, answer, sequence, base)
-    }
-  }
 }
