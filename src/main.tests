@@ -129,6 +129,19 @@ test "a wrong command line or setting exits with 2, and asks the servers nothing
   })
 }
 
+test "a wrong argument is named" {
+  (arguments, name) = each(
+    ("--edition v2 chr1:0-100 genes@v1", "REGION"),
+    ("--edition v2 chr1:1-100 genes", "TRACK@EDITION"),
+    ("chr1:1-100 genes@v1", "--edition"),
+    ("--edition v2 --width 10001 chr1:1-100 genes@v1", "--width"),
+  )
+  with_servers(() => {
+    run = run_command(arguments)
+    expect run.exit_code == 2 and run.stdout == "" and run.stderr.contains(name)
+  })
+}
+
 test "a track or an edition that a server doesn't know is an error, even after a good track" {
   stock_servers()
   with_servers(() => {
