@@ -12,6 +12,9 @@ None.
 6. If a server fails or talks nonsense, I get an error, and not a figure that looks complete.
 7. If a server says that it failed, I get an error and no figure.
 8. The row of blocks marks a column only if some base really lands in it, and shows a flip only if one lands there flipped.
+9. Joining never moves a base, and never makes a lost or tied one count as mapped.
+10. A joined piece adds up in both editions: its old length, less what's lost, plus what's gained, is exactly its new length.
+11. The tally counts each feature once.
 
 ## Other rules that a user would notice
 - The servers speak the program's own protocol, which README.md gives. A token under any name but `next` isn't seen.
@@ -22,7 +25,11 @@ None.
 - A feature with no bases, or a score with a fraction, is an error.
 - Blocks that send a base to the same place in the same direction count as one, so they neither tie nor split a feature.
 - A base whose best destination is outside the figure counts as mapped. It isn't drawn at a worse one inside.
-- A feature is listed unless it's in one piece and at least partly drawn. Pieces are numbered from the low end of the feature's own edition.
+- A feature is listed unless it's in one piece that isn't joined, and is at least partly drawn. Pieces are numbered from the low end of the feature's own edition, and a joined piece counts as one.
+- `--join` limits each gap in each edition, and not their sum. What else lands in a gained stretch, and where the figure's edges are, make no difference to what joins. Unmapped bases at either end of a feature stay in pieces of their own.
+- A joined piece is "outside the figure" if none of its bases lands there, even if the figure lies in one of its gained stretches. Its row says so before the sum.
+- A joined piece's label starts where its bar does, even if the bar starts with `.`.
+- A joined piece's lost and gained stretches are listed join by join from the low end of the old edition, lost before gained, even if it's flipped.
 - A track's totals count whole features, including what runs off the figure.
 - A feature that's wholly in a stretch that wasn't searched isn't mentioned. The report names the regions that were.
 - A track that's named twice is fetched once, and drawn twice.
