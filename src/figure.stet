@@ -3,7 +3,8 @@ import printf
 import unicode
 import ./atlas { Piece }
 import ./blocks { Landing }
-import ./genome { Region, Span, Strand }
+import ./chains { Chain, chains_of }
+import ./genome { Position, Region, Span, Strand }
 import ./scale { Scale, Width }
 import ./tracks { Track, View }
 
@@ -16,13 +17,15 @@ const key = """
        Blocks: - same direction   x flipped   blank: nothing lands here
   """
 
+const joined_key = "     Joined: * has small gaps   . none of its bases lands here"
+
 table glyph(strand: Strand) -> Str {
   :forward  => ">"
   :backward => "<"
   :unknown  => "="
 }
 
-pub fn draw(view: View, tracks: [Track], width: Width) -> List<Text> {
+pub fn draw(view: View, tracks: [Track], width: Width, max_join: Position) -> List<Text> {
   scale = Scale(view.region.span, width)
   (numbers, ticks) = scale.ruler()
   per_column = scale.bases_per_column.with_noun("base", "bases")
@@ -38,11 +41,13 @@ pub fn draw(view: View, tracks: [Track], width: Width) -> List<Text> {
       lines.push(indent(block_row(conversion.landings, view.region, scale)) + "  blocks")
     }
 
-    bars = bars_of(track, view.region, scale)
+    bars = bars_of(track, view.region, scale, max_join)
     lines.append(if bars.is_empty() { [indent("(nothing to draw)")] } else { stack(bars) })
   }
 
-  lines + [""] + key.lines().map(line => Text(line))
+  lines.append([""] + key.lines().map(line => Text(line)))
+  if max_join > 0 { lines.push(joined_key) }
+  lines
 }
 
 fn indent(line: Str) -> Text { " ".repeat(margin) + line }
@@ -121,6 +126,11 @@ pub fn drawn_span(piece: Piece, view: Region) -> Span? {
   landing.region.intersection(view)
 }
 
+// Whether any of the chain's own bases lands in the view. Those that it gained don't count.
+pub fn is_drawn(chain: Chain, view: Region) -> Bool {
+  chain.pieces.any(piece => drawn_span(piece, view) is not none)
+}
+
 // Text that starts at a column of the page.
 data Placed { column: Int, text: Text }
 
@@ -132,33 +142,36 @@ data Bar { body: Placed, label: Placed }
 fn Bar.start(self) -> Int { min(@body.column, @label.column) }
 fn Bar.end(self) -> Int { max(@body.end(), @label.end()) }
 
-fn bars_of(track: Track, view: Region, scale: Scale) -> List<Bar> {
+fn bars_of(track: Track, view: Region, scale: Scale, max_join: Position) -> List<Bar> {
   var bars = List<Bar>()
   for carried in track.features {
     name = printf.replace_control_chars(carried.feature.id)
-    for index, piece in carried.pieces {
-      seen = drawn_span(piece, view) else continue
-      :mapped(landing) = piece.fate else panic("only a mapped piece is drawn")
-      label = if carried.pieces.size == 1 {
-        name
-      } else {
-        "{name}[{index + 1}/{carried.pieces.size}]"
-      }
-
-      bars.push(
-        bar(landing.region.span, seen, landing.strand(carried.feature.strand), label, scale)
-      )
+    chains = chains_of(carried, max_join)
+    for index, chain in chains {
+      if not is_drawn(chain, view) { continue }
+      var label = name
+      if chain.is_joined() { label.add("*") }
+      if chains.size > 1 { label.add("[{index + 1}/{chains.size}]") }
+      bars.push(bar(chain, carried.feature.strand, label, view, scale))
     }
   }
 
   bars
 }
 
-fn bar(whole: Span, seen: Span, strand: Strand, take label: Text, scale: Scale) -> Bar {
+fn bar(chain: Chain, strand: Strand, take label: Text, view: Region, scale: Scale) -> Bar {
+  landing = chain.landing() else panic("only a mapped piece is drawn")
+  seen = landing.region.intersection(view) else panic("a drawn piece is in the view")
   (first, last) = (scale.column(seen.start), scale.column(seen.end - 1))
-  before = if whole.start < seen.start { cut_off } else { "" }
-  after = if whole.end > seen.end { cut_off } else { "" }
-  body = "{before}{glyph(strand).repeat(last - first + 1)}{after}"
+  before = if landing.region.span.start < seen.start { cut_off } else { "" }
+  after = if landing.region.span.end > seen.end { cut_off } else { "" }
+  arrow = glyph(landing.strand(strand))
+  var body = Text(before)
+  for is_filled in filled_columns(chain.pieces, view, scale, first, last) {
+    body.add(if is_filled { arrow } else { "." })
+  }
+
+  body.add(after)
 
   // A label moves left to stay inside the figure, if it can.
   label_column = min(first, max(scale.columns() - unicode.display_width(label), 0))
@@ -166,6 +179,25 @@ fn bar(whole: Span, seen: Span, strand: Strand, take label: Text, scale: Scale) 
     body: Placed { column: margin + first - before.size, text: body },
     label: Placed { column: margin + label_column, text: label },
   }
+}
+
+// For each column from `first` to `last`, whether a base of one of the pieces lands in it.
+fn filled_columns(
+  pieces: [Piece],
+  view: Region,
+  scale: Scale,
+  first: Int,
+  last: Int,
+) -> List<Bool> {
+  var cells = List.filled(last - first + 1, false)
+  for piece in pieces {
+    seen = drawn_span(piece, view) else continue
+    for column in scale.column(seen.start)..=scale.column(seen.end - 1) {
+      cells[column - first] = true
+    }
+  }
+
+  cells
 }
 
 // A lane that has a bar in it, and the first column that the bar and its label leave free.

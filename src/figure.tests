@@ -4,7 +4,7 @@ import ./helpers { block, converted_track, region }
 // The lines of one track, drawn over b:11-30 with a base to a column.
 fn track_lines(blocks: List<Block>, features: [(Str, Str, Strand)]) -> List<Text> {
   view = View { edition: "v2", region: region("b:11-30") }
-  lines = draw(view, [converted_track(blocks, features)], 80)
+  lines = draw(view, [converted_track(blocks, features)], 80, 0)
   copy lines[6..lines.size - 3]
 }
 

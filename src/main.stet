@@ -20,6 +20,8 @@ data Options {
   width: Width = 80,  // the most columns to spread the region over
   // the longest gap between blocks to search, by default REGION's length
   max_gap: Position?,
+  // draw a feature whole across insertions and deletions of up to N bases
+  join: Position = 0,
 }
 
 Options is cli.Cli {
@@ -81,7 +83,7 @@ fn main() -> u8 {
 
   tracks.compare(gathered) catch Contradiction(e) { return refuse(e.source, e.error) }
 
-  var lines = figure.draw(view, gathered, options.width)
+  var lines = figure.draw(view, gathered, options.width, options.join)
   for track in gathered { lines.append([""] + report.describe(track, view.region)) }
 
   // The names in these lines came from the servers.

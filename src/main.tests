@@ -135,10 +135,20 @@ test "a wrong argument is named" {
     ("--edition v2 chr1:1-100 genes", "TRACK@EDITION"),
     ("chr1:1-100 genes@v1", "--edition"),
     ("--edition v2 --width 10001 chr1:1-100 genes@v1", "--width"),
+    ("--edition v2 --join -1 chr1:1-100 genes@v1", "--join"),
+    ("--edition v2 --join 1.5 chr1:1-100 genes@v1", "--join"),
+    ("--edition v2 --join 9007199254740992 chr1:1-100 genes@v1", "--join"),
   )
   with_servers(() => {
     run = run_command(arguments)
     expect run.exit_code == 2 and run.stdout == "" and run.stderr.contains(name)
+  })
+}
+
+test "--join takes any position, so it's a missing setting that's named" {
+  scenarios.run(main, autostart: false, () => {
+    run = run_command("--edition v2 --join {each(0, 9007199254740991)} chr1:1-100 genes@v1")
+    expect run.exit_code == 2 and run.stdout == "" and run.stderr.contains("FEATURES_URL")
   })
 }
 
@@ -319,6 +329,80 @@ test "blocks that agree don't tie, and a flipped block is shown just where it wi
     link("a:201-210", "d:1-10", score: 20),
   ]
   expect row_of(run_small(links, [middle_gene()])) == "-------xx-"
+}
+
+// ## Joining
+
+// What's printed for a gene G at a:11-70.
+fn joined(links: List<Link>, options: Str = "--join 20") -> Text {
+  Peers.set(links, [gene("v1", "G", "a:11-70")])
+  var run = CommandResult {}
+  with_servers(() => run = run_command("{small_command} {options}"))
+  expect run.exit_code == 0 and run.stderr == ""
+  run.stdout
+}
+
+// Each bar's label, and the bar in the figure's ten columns with any edge mark after them.
+fn bars_in(output: Str) -> List<Text> {
+  read_drawings(output)[0].bars.map(bar => {
+    "{bar.label.text} [{(" ".repeat(bar.body.column) + bar.body.text).pad_end(10)}]"
+  })
+}
+
+fn deletion_and_insertion() -> List<Link> {
+  [link("a:1-30", "c:1-30"), link("a:34-50", "c:31-47"), link("a:51-100", "c:68-117")]
+}
+
+test "a gene is one bar across a deletion and an insertion" {
+  output = joined(deletion_and_insertion())
+  expect bars_in(output) == ["G* [ >>>>.>>> ]"]
+}
+
+test "--join 0 changes nothing" {
+  expect joined(deletion_and_insertion(), "--join 0") == joined(deletion_and_insertion(), "")
+}
+
+test "a gap that's one base too long still splits a gene" {
+  output = joined(deletion_and_insertion(), "--join 19")
+  expect bars_in(output) == ["G*[1/2] [ >>>>     ]", "G[2/2] [      >>> ]"]
+}
+
+test "flipped pieces join" {
+  output = joined([link("a:1-30", "c:71-100", "-"), link("a:34-100", "c:1-67", "-")])
+  expect bars_in(output) == ["G* [   <<<<<< ]"]
+}
+
+test "nothing joins across a tie, an overlap or a flip" {
+  links: List<Link> = each(
+    [link("a:1-100", "c:1-100"), link("a:31-33", "d:1-3")],
+    [link("a:1-40", "c:1-40"), link("a:41-100", "c:40-99")],
+    [link("a:1-30", "c:1-30"), link("a:31-33", "c:31-33", "-"), link("a:34-100", "c:34-100")],
+  )
+  key = "     Joined: * has small gaps   . none of its bases lands here\n"
+  expect joined(links) == joined(links, "").replace("lands here\n", "lands here\n{key}")
+}
+
+test "pieces join across the figure's edge" {
+  output = joined([link("a:1-30", "c:61-90"), link("a:31-100", "c:111-180")])
+  expect bars_in(output) == ["G* [       >>.~]"]
+}
+
+test "unmapped bases at an end aren't part of a joined piece" {
+  output = joined([link("a:13-30", "c:13-30"), link("a:34-100", "c:31-97")])
+  expect bars_in(output) == ["G*[2/2] [ >>>>>>   ]"]
+}
+
+test "a joined piece isn't drawn if the figure is all in what it gained" {
+  links = [
+    link("a:1-30", "c:1-30"),
+    link("a:31-100", "c:51-120"),
+    link("a:11-20", "c:31-40", score: 0),
+  ]
+  Peers.set(links, [gene("v1", "G", "a:11-70")])
+  with_servers(() => {
+    output = run_command("-e v2 --join 20 c:31-50 genes@v1").stdout
+    expect output.contains("(nothing to draw)")
+  })
 }
 
 // ## Tracks with no features
@@ -539,6 +623,11 @@ test "the bars, labels, edge marks and rows of blocks are the model's" (seed: u6
   expect read_drawings(output_for(world)) == world.drawings()
 }
 
+test "with --join, the bars are the model's, and the rows of blocks don't change" (seed: u64) {
+  world = World.random_with_joins(seed)
+  expect read_drawings(output_for(world)) == world.drawings()
+}
+
 test "the row of blocks doesn't depend on the features or on --max-gap" (seed: u64) {
   world = World.random(seed)
   bare = World { ..world, genes: [], max_gap: each(0, 100) }
@@ -588,6 +677,15 @@ test "the model's worlds have a bit of everything" {
     "==",
     "[2/3]",
   ] {
+    expect lines.any(line => line.contains(wanted))
+  }
+}
+
+test "the model's worlds with --join have every kind of joined piece" {
+  worlds = List.filled_by(100, seed => World.random_with_joins(u64(seed)))
+  bars = worlds.flat_map(world => world.drawings()).flat_map(drawing => drawing.bars)
+  lines = bars.flat_map(bar => [bar.body.text, bar.label.text])
+  for wanted in [">.>"[..], "<.<", "=.=", "~.", ".~", "*[2/3]"] {
     expect lines.any(line => line.contains(wanted))
   }
 }

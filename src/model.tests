@@ -11,6 +11,7 @@ pub data World {
   sources: List<(Text, Text)>,
   width: Int,
   max_gap: Int?,
+  join: Int = 0,
 }
 
 // ## Making one up
@@ -67,6 +68,43 @@ pub fn World.random(seed: u64) -> World {
   }
 }
 
+// A random world with --join, and with alignments that small insertions and deletions have broken
+// up. Some of their parts overlap or change places, and the world's other links still compete.
+pub fn World.random_with_joins(seed: u64) -> World {
+  var world = World.random(seed), rng = random.new(~seed)
+  origin = min(max(world.view.first - 10, 0), (1 << 53) - 81)
+  for _ in 0..1 + rng.below(2) {
+    sequence = pick(edit rng, ["a"[..], "b"])
+    strand = pick(edit rng, ["+"[..], "-"])
+    score = rng.below(3)
+    var from = origin + 1, along = 5
+    while from < origin + 40 and along < 50 {
+      extra = rng.below(5)
+      to = origin + if strand == "+" { along } else { 60 - along - extra }
+      world.links.push(Link {
+        from: Place { sequence, first: from, last: from + extra },
+        to: Place { sequence: "a", first: to, last: to + extra },
+        strand,
+        score,
+      })
+
+      from += extra + 1 + pick(edit rng, [0, 0, 1, 2, 4])
+      along += extra + 1 + pick(edit rng, [-1, 0, 0, 1, 2, 4, 9])
+    }
+
+    for number in 0..1 + rng.below(4) {
+      world.genes.push(Gene {
+        edition: "v1",
+        id: "long{number}",
+        place: Place { ..random_place(edit rng, origin, rng.below(30)), sequence },
+        strand: pick(edit rng, ["+"[..], "-", "."]),
+      })
+    }
+  }
+
+  World { ..world, join: pick(edit rng, [1, 2, 3, 4, 9, (1 << 53) - 1]) }
+}
+
 fn pick<T: Copy>(edit rng: random.Rng, choices: [T]) -> T { choices[rng.below(choices.size)] }
 
 fn random_place(edit rng: random.Rng, origin: Int, extra: Int) -> Place {
@@ -92,7 +130,8 @@ pub fn World.command(self) -> Text {
   view = "{@view.sequence}:{@view.first}-{@view.last}"
   sources = @sources.map(((track, edition)) => "{track}@{edition}").join(" ")
   gap = if @max_gap is some(bases) { " --max-gap {bases}" } else { "" }
-  "-e v2 -w {@width} {view} {sources}{gap}"
+  join = if @join > 0 { " --join {@join}" } else { "" }
+  "-e v2 -w {@width} {view} {sources}{gap}{join}"
 }
 
 // ## Where a base goes
@@ -161,6 +200,59 @@ fn Spot.strand(self, gene: Gene) -> Text {
 
 fn World.visible(self, place: Place) -> List<Int> {
   place.bases().filter(base => @view.has(place.sequence, base))
+}
+
+// ## What joins
+
+// What's numbered as one piece: an unmapped run, a mapped one, or several mapped ones that joined.
+data Whole { runs: List<Run> }
+
+fn World.wholes(self, gene: Gene) -> List<Whole> {
+  var wholes = List<Whole>()
+  for run in @runs(gene) {
+    if wholes.find_last_where(whole => whole.is_mapped()) is some(at)
+        and @joins(gene, wholes[at].last_run(), run) {
+      wholes.truncate(at + 1)
+      wholes[at].runs.push(run)
+    } else {
+      wholes.push(Whole { runs: [run] })
+    }
+  }
+
+  wholes
+}
+
+fn World.joins(self, gene: Gene, first: Run, second: Run) -> Bool {
+  ([a], [b]) = (first.spots[..], second.spots[..]) else return false
+  lost = bases_between(first.place, second.place)
+  (from, to) = (first.landing(a), second.landing(b))
+  @join > 0
+    and lost.size <= @join
+    and not lost.any(base => @links.any(link => {
+      link.edition == gene.edition and link.from.has(gene.place.sequence, base)
+    }))
+    and a.sequence == b.sequence
+    and a.is_flipped == b.is_flipped
+    and (if a.is_flipped { to.last < from.first } else { to.first > from.last })
+    and bases_between(from, to).size <= @join
+}
+
+fn bases_between(a: Place, b: Place) -> List<Int> {
+  var bases = List<Int>()
+  for base in min(a.last, b.last) + 1..max(a.first, b.first) { bases.push(base) }
+  bases
+}
+
+fn Whole.is_mapped(self) -> Bool { @runs[0].spots.size == 1 }
+fn Whole.last_run(self) -> Run { @runs[@runs.size - 1] }
+
+// Where each run of a mapped piece lands.
+fn Whole.landings(self) -> List<Place> { @runs.map(run => run.landing(run.spots[0])) }
+
+// From the lowest base of the places to the highest.
+fn extent(places: [Place]) -> Place {
+  bases = places.flat_map(place => place.bases()).sorted()
+  Place { sequence: places[0].sequence, first: bases[0], last: bases[bases.size - 1] }
 }
 
 // ## Which genes are found
@@ -358,24 +450,28 @@ fn World.block_row(self, edition: Str) -> Text {
 }
 
 fn World.bars(self, gene: Gene) -> List<Bar> {
-  runs = @runs(gene)
+  wholes = @wholes(gene)
   var bars = List<Bar>()
-  for at, run in runs {
-    [spot] = run.spots else continue
-    landing = run.landing(spot)
+  for at, whole in wholes {
+    [spot] = whole.runs[0].spots else continue
+    filled = whole.landings().flat_map(place => @columns_of(place))
+    if filled.is_empty() { continue }
+    landing = extent(whole.landings())
     columns = @columns_of(landing)
-    first = columns.first() else continue
+    first = columns[0]
     glyph = match spot.strand(gene)[..] {
       "+" => ">"[..]
       "-" => "<"
       else => "="
     }
 
-    var body = Word { column: first, text: glyph.repeat(columns.size) }
+    cells = columns.map(column => if filled.has(column) { glyph } else { "." })
+    var body = Word { column: first, text: cells.join("") }
     if landing.first < @view.first { body = Word { column: -1, text: "~{body.text}" } }
     if landing.last > @view.last { body.text.add("~") }
 
-    text = if runs.size == 1 { gene.id } else { "{gene.id}[{at + 1}/{runs.size}]" }
+    name = if whole.runs.size > 1 { "{gene.id}*" } else { gene.id }
+    text = if wholes.size == 1 { name } else { "{name}[{at + 1}/{wholes.size}]" }
     var column = first
     while column > 0 and column + text.size > @columns().size { column -= 1 }
     bars.push(Bar { body, label: Word { column, text } })
