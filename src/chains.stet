@@ -25,6 +25,32 @@ pub fn Chain.landing(self) -> Landing? {
   Landing { ..first, region: Region { ..first.region, span } }
 }
 
+// What a join crosses. A lost stretch is in the old edition, and a gained one is in the new.
+pub type Change = lost | gained
+pub data Gap { change: Change, span: Span }
+
+// Returns the gaps join by join, lost before gained.
+pub fn Chain.gaps(self) -> List<Gap> {
+  var gaps = List<Gap>(), previous = 0
+  for at in 1..@pieces.size {
+    :mapped(there) = @pieces[at].fate else continue
+    :mapped(here) = @pieces[previous].fate else panic("a chain starts with a mapped piece")
+    if Span.from_zero(@pieces[previous].source.end, @pieces[at].source.start) is some(span) {
+      gaps.push(Gap { change: :lost, span })
+    }
+
+    (start, end) = between(here, there)
+    if Span.from_zero(start, end) is some(span) { gaps.push(Gap { change: :gained, span }) }
+    previous = at
+  }
+
+  gaps
+}
+
+pub fn bases_in(gaps: [Gap], change: Change) -> Int {
+  gaps.sum(gap => if gap.change == change { gap.span.length() } else { 0 })
+}
+
 // Returns the feature's chains, in order. `max_join` is the most bases that a join may cross in
 // each edition, and 0 turns joining off.
 pub fn chains_of(carried: Carried, max_join: Position) -> List<Chain> {

@@ -84,7 +84,9 @@ fn main() -> u8 {
   tracks.compare(gathered) catch Contradiction(e) { return refuse(e.source, e.error) }
 
   var lines = figure.draw(view, gathered, options.width, options.join)
-  for track in gathered { lines.append([""] + report.describe(track, view.region)) }
+  for track in gathered {
+    lines.append([""] + report.describe(track, view.region, options.join))
+  }
 
   // The names in these lines came from the servers.
   for line in lines { Console.print(printf.replace_control_chars(line)) }

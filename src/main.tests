@@ -349,6 +349,13 @@ fn bars_in(output: Str) -> List<Text> {
   })
 }
 
+// The lines below G's heading in the list, with one space between words.
+fn rows_in(output: Str) -> List<Text> {
+  lines = read_list(output)
+  heading = lines.find_where(line => line.starts_with("G ")) else panic("G isn't listed")
+  copy lines[heading + 1..]
+}
+
 fn deletion_and_insertion() -> List<Link> {
   [link("a:1-30", "c:1-30"), link("a:34-50", "c:31-47"), link("a:51-100", "c:68-117")]
 }
@@ -356,6 +363,13 @@ fn deletion_and_insertion() -> List<Link> {
 test "a gene is one bar across a deletion and an insertion" {
   output = joined(deletion_and_insertion())
   expect bars_in(output) == ["G* [ >>>>.>>> ]"]
+  expect output.ends_with("""
+      G a:11-70 (+): 60 bases = 57 mapped + 3 unmapped
+        1/1  a:11-70  60  to c:11-87 (+), joined: 60 - 3 lost + 20 gained = 77
+                            lost a:31-33
+                            gained c:48-67
+
+    """)
 }
 
 test "--join 0 changes nothing" {
@@ -365,11 +379,21 @@ test "--join 0 changes nothing" {
 test "a gap that's one base too long still splits a gene" {
   output = joined(deletion_and_insertion(), "--join 19")
   expect bars_in(output) == ["G*[1/2] [ >>>>     ]", "G[2/2] [      >>> ]"]
+  expect rows_in(output) == [
+    "1/2 a:11-50 40 to c:11-47 (+), joined: 40 - 3 lost + 0 gained = 37",
+    "lost a:31-33",
+    "2/2 a:51-70 20 to c:68-87 (+)",
+  ]
 }
 
 test "flipped pieces join" {
   output = joined([link("a:1-30", "c:71-100", "-"), link("a:34-100", "c:1-67", "-")])
   expect bars_in(output) == ["G* [   <<<<<< ]"]
+  expect rows_in(output) == [
+    "1/1 a:11-70 60 to c:31-90 (-), flipped, joined: 60 - 3 lost + 3 gained = 60",
+    "lost a:31-33",
+    "gained c:68-70",
+  ]
 }
 
 test "nothing joins across a tie, an overlap or a flip" {
@@ -385,11 +409,19 @@ test "nothing joins across a tie, an overlap or a flip" {
 test "pieces join across the figure's edge" {
   output = joined([link("a:1-30", "c:61-90"), link("a:31-100", "c:111-180")])
   expect bars_in(output) == ["G* [       >>.~]"]
+  expect rows_in(output)
+    == ["1/1 a:11-70 60 to c:71-150 (+), joined: 60 - 0 lost + 20 gained = 80", "gained c:91-110"]
 }
 
 test "unmapped bases at an end aren't part of a joined piece" {
   output = joined([link("a:13-30", "c:13-30"), link("a:34-100", "c:31-97")])
   expect bars_in(output) == ["G*[2/2] [ >>>>>>   ]"]
+  expect output.contains("G a:11-70 (+): 60 bases = 55 mapped + 5 unmapped")
+  expect rows_in(output) == [
+    "1/2 a:11-12 2 unmapped: no block covers it",
+    "2/2 a:13-70 58 to c:13-67 (+), joined: 58 - 3 lost + 0 gained = 55",
+    "lost a:31-33",
+  ]
 }
 
 test "a joined piece isn't drawn if the figure is all in what it gained" {
@@ -402,6 +434,10 @@ test "a joined piece isn't drawn if the figure is all in what it gained" {
   with_servers(() => {
     output = run_command("-e v2 --join 20 c:31-50 genes@v1").stdout
     expect output.contains("(nothing to draw)")
+    expect rows_in(output) == [
+      "1/1 a:11-70 60 to c:11-90 (+), outside the figure, joined: 60 - 0 lost + 20 gained = 80",
+      "gained c:31-50",
+    ]
   })
 }
 
@@ -623,6 +659,11 @@ test "the bars, labels, edge marks and rows of blocks are the model's" (seed: u6
   expect read_drawings(output_for(world)) == world.drawings()
 }
 
+test "with --join, the list is the model's" (seed: u64) {
+  world = World.random_with_joins(seed)
+  expect read_list(output_for(world)) == world.list()
+}
+
 test "with --join, the bars are the model's, and the rows of blocks don't change" (seed: u64) {
   world = World.random_with_joins(seed)
   expect read_drawings(output_for(world)) == world.drawings()
@@ -684,8 +725,21 @@ test "the model's worlds have a bit of everything" {
 test "the model's worlds with --join have every kind of joined piece" {
   worlds = List.filled_by(100, seed => World.random_with_joins(u64(seed)))
   bars = worlds.flat_map(world => world.drawings()).flat_map(drawing => drawing.bars)
-  lines = bars.flat_map(bar => [bar.body.text, bar.label.text])
-  for wanted in [">.>"[..], "<.<", "=.=", "~.", ".~", "*[2/3]"] {
+  lines =
+    worlds.flat_map(world => world.list()) + bars.flat_map(bar => [bar.body.text, bar.label.text])
+  for wanted in [
+    ">.>"[..],
+    "<.<",
+    "=.=",
+    "~.",
+    ".~",
+    "*[2/3]",
+    "flipped, joined",
+    "figure, joined",
+    "- 0 lost",
+    "+ 0 gained",
+    "lost b:",
+  ] {
     expect lines.any(line => line.contains(wanted))
   }
 }

@@ -351,8 +351,15 @@ fn World.entry(self, gene: Gene) -> List<Text> {
   }
 
   var lines: List<Text> = ["{gene.id} {gene.place.written()} ({gene.strand}): {@totals([gene])}"]
-  for at, run in runs {
-    start = "{at + 1}/{runs.size} {run.place.written()} {run.place.size()}"
+  wholes = @wholes(gene)
+  for at, whole in wholes {
+    place = extent(whole.runs.map(run => run.place))
+    start = "{at + 1}/{wholes.size} {place.written()} {place.size()}"
+    [run] = whole.runs else {
+      lines.append(@joined_entry(gene, whole, start))
+      continue
+    }
+
     places = run.spots.map(spot => {
       landing = run.landing(spot)
       flip = if spot.is_flipped { ", flipped" } else { "" }
@@ -373,9 +380,36 @@ fn World.entry(self, gene: Gene) -> List<Text> {
   lines
 }
 
+fn World.joined_entry(self, gene: Gene, whole: Whole, start: Str) -> List<Text> {
+  (sources, landings) = (whole.runs.map(run => run.place), whole.landings())
+  var gaps = List<Text>(), lost = 0, gained = 0
+  for at in 1..whole.runs.size {
+    if bases_between(sources[at - 1], sources[at]) is [first, ..] {
+      place = Place { ..sources[at], first, last: sources[at].first - 1 }
+      gaps.push("lost {place.written()}")
+      lost += place.size()
+    }
+
+    bases = bases_between(landings[at - 1], landings[at])
+    if not bases.is_empty() {
+      place = Place { ..landings[at], first: bases[0], last: bases[bases.size - 1] }
+      gaps.push("gained {place.written()}")
+      gained += place.size()
+    }
+  }
+
+  spot = whole.runs[0].spots[0]
+  flip = if spot.is_flipped { ", flipped" } else { "" }
+  is_outside = landings.all(place => @visible(place).is_empty())
+  outside = if is_outside { ", outside the figure" } else { "" }
+  (from, to) = (extent(sources), extent(landings))
+  sum = "{from.size()} - {lost} lost + {gained} gained = {to.size()}"
+  ["{start} to {to.written()} ({spot.strand(gene)}){flip}{outside}, joined: {sum}"] + gaps
+}
+
 // Puts what the command printed below its key in the same form.
 pub fn read_list(output: Str) -> List<Text> {
-  (_, some(list)) = output.cut_text("nothing lands here\n") else panic("there's no key")
+  (_, some(list)) = output.cut_text("lands here\n\n") else panic("there's no key")
   lines =
     list.lines().filter(line => not line.is_blank()).map(line => line.words().list().join(" "))
   lines.chunks_by(line => is_destination(line)).flat_map(run => {

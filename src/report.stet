@@ -1,13 +1,14 @@
-// Accounts for every base of a track, and lists the features that aren't drawn as one bar.
+// Accounts for every base of a track, and lists the features that aren't drawn as one plain bar.
 import unicode
 import ./atlas { Piece }
 import ./blocks { Landing }
 import ./carried { Carried }
+import ./chains { Chain, Gap, bases_in, chains_of }
 import ./figure
-import ./genome { Feature, Region, Strand }
+import ./genome { Feature, Position, Region, Strand }
 import ./tracks { Track }
 
-pub fn describe(track: Track, view: Region) -> List<Text> {
+pub fn describe(track: Track, view: Region, max_join: Position) -> List<Text> {
   count = track.features.size.with_noun("feature", "features")
   var lines: List<Text> = ["{track.source}: {count}, {balance(track.features)}"]
   if track.conversion is some(conversion) {
@@ -19,7 +20,7 @@ pub fn describe(track: Track, view: Region) -> List<Text> {
   }
 
   for carried in track.features {
-    if needs_listing(carried.pieces, view) { lines.append(listing(carried, view)) }
+    if needs_listing(carried.pieces, view) { lines.append(listing(carried, view, max_join)) }
   }
 
   lines
@@ -71,22 +72,20 @@ fn balance(features: [Carried]) -> Text {
   "{"{total}".with_commas()} {noun} = {"{mapped}".with_commas()} mapped + {"{unmapped}".with_commas()} unmapped"
 }
 
-fn listing(carried: Carried, view: Region) -> List<Text> {
+fn listing(carried: Carried, view: Region, max_join: Position) -> List<Text> {
   feature = carried.feature
+  chains = chains_of(carried, max_join)
   var rows = List<List<Text>>()
-  for index, piece in carried.pieces {
-    source = Region { sequence: feature.region.sequence, span: piece.source }
-    rows.push([
-      "{index + 1}/{carried.pieces.size}",
-      "{source}",
-      piece.source.length().with_commas(),
-      outcome(piece, feature.strand, view),
-    ])
-    if piece.fate is :tied(landings) {
-      for landing in landings {
-        rows.push(["", "", "", "  {destination(landing, feature.strand, view)}"])
-      }
+  for index, chain in chains {
+    source = Region { sequence: feature.region.sequence, span: chain.source() }
+    (text, details) = if chain.is_joined() {
+      joined_outcome(chain, feature, view)
+    } else {
+      outcome(chain.pieces[0], feature.strand, view)
     }
+
+    rows.push(["{index + 1}/{chains.size}", "{source}", source.span.length().with_commas(), text])
+    for detail in details { rows.push(["", "", "", "  {detail}"]) }
   }
 
   heading = "  {feature.id} {feature.region} ({feature.strand.sign}): {balance([carried])}"
@@ -94,17 +93,37 @@ fn listing(carried: Carried, view: Region) -> List<Text> {
   ["", heading] + body.lines().map(line => "    {line}")
 }
 
-fn outcome(piece: Piece, strand: Strand, view: Region) -> Text {
+// Returns the end of the piece's row, and the lines to go below it.
+fn outcome(piece: Piece, strand: Strand, view: Region) -> (Text, List<Text>) {
   match piece.fate {
-    :mapped(landing) => "to {destination(landing, strand, view)}"
-    :unaligned => "unmapped: no block covers it"
-    :tied(landings) => "unmapped: {landings.size} equally good destinations"
+    :mapped(landing) => ("to {destination(landing, strand, landing.region.overlaps(view))}", [])
+    :unaligned => ("unmapped: no block covers it", [])
+    :tied(landings) => (
+      "unmapped: {landings.size} equally good destinations",
+      landings.map(landing => destination(landing, strand, landing.region.overlaps(view))),
+    )
   }
 }
 
-fn destination(landing: Landing, strand: Strand, view: Region) -> Text {
+fn joined_outcome(chain: Chain, feature: Feature, view: Region) -> (Text, List<Text>) {
+  landing = chain.landing() else panic("a joined piece is mapped")
+  place = destination(landing, feature.strand, figure.is_drawn(chain, view))
+  gaps = chain.gaps()
+  before = chain.source().length().with_commas()
+  lost = bases_in(gaps, :lost).with_commas()
+  gained = bases_in(gaps, :gained).with_commas()
+  after = landing.region.span.length().with_commas()
+  details = gaps.map(gap => match gap.change {
+    :lost => "lost {Region { ..feature.region, span: gap.span }}"
+    :gained => "gained {Region { ..landing.region, span: gap.span }}"
+  })
+
+  ("to {place}, joined: {before} - {lost} lost + {gained} gained = {after}", details)
+}
+
+fn destination(landing: Landing, strand: Strand, is_in_figure: Bool) -> Text {
   var text = "{landing.region} ({landing.strand(strand).sign})"
   if landing.is_flipped { text.add(", flipped") }
-  if not landing.region.overlaps(view) { text.add(", outside the figure") }
+  if not is_in_figure { text.add(", outside the figure") }
   text
 }

@@ -1,8 +1,8 @@
 import ./blocks { Block }
 import ./helpers { block, converted_track, region }
 
-fn report_on(blocks: List<Block>, features: [(Str, Str, Strand)]) -> Text {
-  describe(converted_track(blocks, features), region("b:1-100")).join("\n")
+fn report_on(blocks: List<Block>, features: [(Str, Str, Strand)], max_join: Position = 0) -> Text {
+  describe(converted_track(blocks, features), region("b:1-100"), max_join).join("\n")
 }
 
 test "a feature that's drawn whole is only counted" {
@@ -26,6 +26,22 @@ test "each piece is listed with its length and what became of it" {
                                   c:1-10 (+), outside the figure
         3/3  a:31-1,030  1,000  unmapped: no block covers it
     """
+}
+
+test "a joined piece has one row, and its gaps go from the low end of the old edition" {
+  blocks = [
+    block("a:1-1000", "b:4001-5000", true),
+    block("a:2001-2010", "b:2001-2010", true),
+    block("a:2012-2020", "b:1992-2000", true),
+  ]
+  expect report_on(blocks, [("g", "a:1-2030", :backward)], 2000).ends_with("""
+      g a:1-2,030 (-): 2,030 bases = 1,019 mapped + 1,011 unmapped
+        1/2  a:1-2,020      2,020  to b:1,992-5,000 (+), flipped, outside the figure, joined: 2,020 - 1,001 lost + 1,990 gained = 3,009
+                                     lost a:1,001-2,000
+                                     gained b:2,011-4,000
+                                     lost a:2,011-2,011
+        2/2  a:2,021-2,030     10  unmapped: no block covers it
+    """)
 }
 
 test "a feature that went somewhere else is listed" {
