@@ -24,6 +24,9 @@ pub shared data FakeServers {
   lapse: Lapse? = none,
   quirk: Quirk? = none,
 
+  // Each query so far, apart from those for a later page.
+  questions: List<Text> = [],
+
   // Which server sent each page so far.
   senders: List<Text> = [],
 
@@ -44,6 +47,7 @@ pub FakeServers is Peers {
       return @page(request.peer, @unread[number(token)])
     }
 
+    @questions.push("{request.query}")
     found = match (request.peer, request.route) {
       ("features", ["GET", "features"]) => features(@genes, request.query)
       ("blocks", ["GET", "blocks"]) => blocks(@links, request.query)

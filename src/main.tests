@@ -364,6 +364,10 @@ test "a gene is one bar across a deletion and an insertion" {
   output = joined(deletion_and_insertion())
   expect bars_in(output) == ["G* [ >>>>.>>> ]"]
   expect output.ends_with("""
+    genes@v1: 1 feature, 60 bases = 57 mapped + 3 unmapped
+      0 intact, 1 joined, 0 split, 0 unplaced
+      searched a:1-83
+
       G a:11-70 (+): 60 bases = 57 mapped + 3 unmapped
         1/1  a:11-70  60  to c:11-87 (+), joined: 60 - 3 lost + 20 gained = 77
                             lost a:31-33
@@ -379,6 +383,7 @@ test "--join 0 changes nothing" {
 test "a gap that's one base too long still splits a gene" {
   output = joined(deletion_and_insertion(), "--join 19")
   expect bars_in(output) == ["G*[1/2] [ >>>>     ]", "G[2/2] [      >>> ]"]
+  expect output.contains("\n  0 intact, 0 joined, 1 split, 0 unplaced\n")
   expect rows_in(output) == [
     "1/2 a:11-50 40 to c:11-47 (+), joined: 40 - 3 lost + 0 gained = 37",
     "lost a:31-33",
@@ -403,7 +408,10 @@ test "nothing joins across a tie, an overlap or a flip" {
     [link("a:1-30", "c:1-30"), link("a:31-33", "c:31-33", "-"), link("a:34-100", "c:34-100")],
   )
   key = "     Joined: * has small gaps   . none of its bases lands here\n"
-  expect joined(links) == joined(links, "").replace("lands here\n", "lands here\n{key}")
+  tally = "  0 intact, 0 joined, 1 split, 0 unplaced\n"
+  expect joined(links) == joined(links, "")
+    .replace("lands here\n", "lands here\n{key}")
+    .replace("  searched", "{tally}  searched")
 }
 
 test "pieces join across the figure's edge" {
@@ -416,6 +424,7 @@ test "pieces join across the figure's edge" {
 test "unmapped bases at an end aren't part of a joined piece" {
   output = joined([link("a:13-30", "c:13-30"), link("a:34-100", "c:31-97")])
   expect bars_in(output) == ["G*[2/2] [ >>>>>>   ]"]
+  expect output.contains("\n  0 intact, 0 joined, 1 split, 0 unplaced\n")
   expect output.contains("G a:11-70 (+): 60 bases = 55 mapped + 5 unmapped")
   expect rows_in(output) == [
     "1/2 a:11-12 2 unmapped: no block covers it",
@@ -439,6 +448,14 @@ test "a joined piece isn't drawn if the figure is all in what it gained" {
       "gained c:31-50",
     ]
   })
+}
+
+test "--join doesn't change what's fetched" (seed: u64) {
+  world = World.random_with_joins(seed)
+  _ = output_for(World { ..world, join: 0 })
+  plain = copy Peers.questions
+  _ = output_for(world)
+  expect Peers.questions[plain.size..].sorted() == plain.sorted()
 }
 
 // ## Tracks with no features
@@ -739,6 +756,10 @@ test "the model's worlds with --join have every kind of joined piece" {
     "- 0 lost",
     "+ 0 gained",
     "lost b:",
+    "2 intact",
+    "2 joined",
+    "2 split",
+    "2 unplaced",
   ] {
     expect lines.any(line => line.contains(wanted))
   }

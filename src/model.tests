@@ -316,6 +316,7 @@ pub fn World.list(self) -> List<Text> {
     plural = if genes.size == 1 { "" } else { "s" }
     lines.push("{track}@{edition}: {genes.size} feature{plural}, {@totals(genes)}")
     if edition != "v2" {
+      if @join > 0 { lines.push(@tally(genes)) }
       searched = @searched(edition).map(place => "searched {place.written()}")
       lines.append(
         if searched.is_empty() {
@@ -342,6 +343,18 @@ fn World.totals(self, genes: [Gene]) -> Text {
   (mapped, unmapped) = (counts.count(count => count == 1), counts.count(count => count != 1))
   plural = if counts.size == 1 { "" } else { "s" }
   "{counts.size} base{plural} = {mapped} mapped + {unmapped} unmapped"
+}
+
+fn World.tally(self, genes: [Gene]) -> Text {
+  kinds = genes.map(gene => {
+    wholes = @wholes(gene)
+    if not wholes.any(whole => whole.is_mapped()) { return "unplaced"[..] }
+    if wholes.size > 1 { "split" } else if wholes[0].runs.size > 1 { "joined" } else { "intact" }
+  })
+
+  ["intact"[..], "joined", "split", "unplaced"]
+    .map(kind => "{kinds.count(each => each == kind)} {kind}")
+    .join(", ")
 }
 
 fn World.entry(self, gene: Gene) -> List<Text> {

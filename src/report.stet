@@ -12,6 +12,7 @@ pub fn describe(track: Track, view: Region, max_join: Position) -> List<Text> {
   count = track.features.size.with_noun("feature", "features")
   var lines: List<Text> = ["{track.source}: {count}, {balance(track.features)}"]
   if track.conversion is some(conversion) {
+    if max_join > 0 { lines.push("  {tally(track.features, max_join)}") }
     if conversion.searched.is_empty() {
       lines.push("  nothing searched: no block leads into the figure")
     }
@@ -34,6 +35,37 @@ fn needs_listing(pieces: [Piece], view: Region) -> Bool {
 
   [only] = pieces else return true
   figure.drawn_span(only, view) is none
+}
+
+// How a feature came across.
+type Verdict = intact | joined | split | unplaced
+
+fn verdict(carried: Carried, max_join: Position) -> Verdict {
+  if not carried.pieces.any(piece => piece.fate is :mapped(_)) { return :unplaced }
+  [only] = chains_of(carried, max_join) else return :split
+  if only.is_joined() { :joined } else { :intact }
+}
+
+data Tally { intact: Int, joined: Int, split: Int, unplaced: Int }
+
+Tally is Shown {
+  fn text(self) -> Text {
+    "{@intact.with_commas()} intact, {@joined.with_commas()} joined, {@split.with_commas()} split, {@unplaced.with_commas()} unplaced"
+  }
+}
+
+fn tally(features: [Carried], max_join: Position) -> Tally {
+  var counts = Tally { intact: 0, joined: 0, split: 0, unplaced: 0 }
+  for carried in features {
+    match verdict(carried, max_join) {
+      :intact => counts.intact += 1
+      :joined => counts.joined += 1
+      :split => counts.split += 1
+      :unplaced => counts.unplaced += 1
+    }
+  }
+
+  counts
 }
 
 data Totals { total: i128, mapped: i128, unmapped: i128 }

@@ -49,6 +49,27 @@ test "a feature that went somewhere else is listed" {
     .ends_with("1/1  a:1-10  10  to b:101-110 (-), outside the figure")
 }
 
+test "the tally counts features that are outside the figure too" {
+  blocks = [block("a:1-10", "c:1-10"), block("a:12-20", "c:11-19"), block("a:31-40", "c:21-30")]
+  features: List<(Str, Str, Strand)> = [
+    ("joined", "a:1-20", :forward),
+    ("split", "a:1-40", :forward),
+    ("overhanging", "a:35-45", :forward),
+    ("dropped", "a:21-30", :forward),
+  ]
+  intact = List.filled(1000, ("g"[..], "a:1-10"[..], Strand.forward))
+  expect report_on(blocks, features + intact, 5).lines()[1]
+    == "  1,000 intact, 1 joined, 2 split, 1 unplaced"
+}
+
+test "a track with no features has a tally" {
+  expect report_on([], [], 1) == """
+    genes@v1: 0 features, 0 bases = 0 mapped + 0 unmapped
+      0 intact, 0 joined, 0 split, 0 unplaced
+      nothing searched: no block leads into the figure
+    """
+}
+
 test "a view that no block leads into says so" {
   expect report_on([], []).ends_with("nothing searched: no block leads into the figure")
 }
