@@ -8,8 +8,22 @@ import sys
 top = pathlib.Path(__file__).resolve().parent.parent
 servers = [sys.executable, top / "demo/servers.py", top / "demo/features.bed", top / "demo/blocks.tsv"]
 command = [os.environ["PROGRAM"], "--edition", "v2", "chr1:10001-20000", "genes@v2", "genes@v1"]
-output = subprocess.run(servers + command, check=True, stdout=subprocess.PIPE, text=True).stdout
-assert f"```text\n{output}```" in (top / "README.md").read_text(), output
+readme = (top / "README.md").read_text()
+
+
+def draw(*options):
+    return subprocess.run(servers + command + list(options), check=True, stdout=subprocess.PIPE, text=True).stdout
+
+
+output = draw()
+assert f"```text\n{output}```" in readme, output
+
+# With --join, README.md shows some of the paragraphs.
+joined = draw("--join", "1100")
+excerpt = readme.split("## Joining")[1].split("```text\n")[1].split("\n```")[0]
+assert all(f"\n\n{paragraph}\n\n" in joined for paragraph in excerpt.split("\n\n")), joined
+assert "genes@v2: 4 features, 4,600 bases = 4,600 mapped + 0 unmapped\n\n" in joined, joined
+assert "CHS[1/2]    CHS[2/2]" in draw("--join", "1099")
 
 # An empty track is only warned about if its figure was written.
 nowhere = servers + [os.environ["PROGRAM"], "--edition", "v2", "Chr1:10001-20000", "genes@v1"]

@@ -90,6 +90,25 @@ def many_pieces(n):
     return chain(n), [feature("a", 0, n * 20)], [f"b:1-{n * 10}", "genes@v1", "--width", "10000"]
 
 
+def many_joined_genes(n):
+    blocks, features, arguments = many_genes(n)
+    longer = [feature("a", start, 20) for _, start, *_ in features]
+    return blocks, longer, arguments + ["--width", "10000", "--join", "10"]
+
+
+def joined_pieces(n, landing):
+    blocks = [block(("a", i * 20), ("b", landing(i)), 10) for i in range(n)]
+    return blocks, [feature("a", 0, n * 20)], [f"b:1-{n * 20}", "genes@v1", "--width", "10000", "--join", "10"]
+
+
+def pieces_that_all_join(n):
+    return joined_pieces(n, landing=lambda i: i * 15)
+
+
+def pieces_that_join_in_pairs(n):
+    return joined_pieces(n, landing=lambda i: i // 2 * 40 + i % 2 * 15)
+
+
 def many_scaffolds(n):
     blocks = [block((f"s{i}", 0), ("b", i * 10), 10) for i in range(n)]
     return blocks, [feature(f"s{i}", 0, 20) for i in range(n)], [f"b:1-{n * 10}", "genes@v1"]
@@ -111,6 +130,9 @@ WORLDS = [
     (fragments_of_repeat, 200),
     (many_genes, 10_000),
     (many_pieces, 10_000),
+    (many_joined_genes, 5000),
+    (pieces_that_all_join, 12_500),
+    (pieces_that_join_in_pairs, 12_500),
     (many_scaffolds, 200),
     (many_tracks, 5),
 ]

@@ -24,12 +24,25 @@ with open("features.bed", "w") as features:
 
 servers = pathlib.Path(__file__).resolve().parent.parent / "demo/servers.py"
 command = [os.environ["PROGRAM"], "--edition", "v2", f"b:1-{BLOCKS * ALIGNED}", "genes@v1"]
-output = subprocess.run([sys.executable, servers, "features.bed", "blocks.tsv", *command],
-                        check=True, stdout=subprocess.PIPE, text=True).stdout
 
 genes = BLOCKS // 2
 total = LENGTH + genes * 2000
 mapped = BLOCKS * ALIGNED - 100 + genes * 1000
-assert f"{total:,} bases = {mapped:,} mapped + {total - mapped:,} unmapped" in output
-assert f"unmapped: {COPIES + 1} equally good destinations" in output
-assert output.count("[3/3]") == genes
+
+
+def draw(*options):
+    output = subprocess.run([sys.executable, servers, "features.bed", "blocks.tsv", *command, *options],
+                            check=True, stdout=subprocess.PIPE, text=True).stdout
+    assert f"{total:,} bases = {mapped:,} mapped + {total - mapped:,} unmapped" in output
+    assert f"unmapped: {COPIES + 1} equally good destinations" in output
+    return output
+
+
+assert draw().count("[3/3]") == genes
+
+# A gene joins only if neither of its blocks is flipped, and the chromosome stays split.
+output = draw("--join", "1000")
+joined = len(range(4, BLOCKS, 6))
+assert f"  0 intact, {joined:,} joined, {genes - joined + 1:,} split, 0 unplaced" in output
+assert output.count("joined: 2,000 - 1,000 lost + 0 gained = 1,000") == joined
+assert output.count("[3/3]") == genes - joined
