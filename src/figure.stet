@@ -166,17 +166,17 @@ fn bar(chain: Chain, strand: Strand, take label: Text, view: Region, scale: Scal
   before = if landing.region.span.start < seen.start { cut_off } else { "" }
   after = if landing.region.span.end > seen.end { cut_off } else { "" }
   arrow = glyph(landing.strand(strand))
-  var body = Text(before)
-  for is_filled in filled_columns(chain.pieces, view, scale, first, last) {
-    body.add(if is_filled { arrow } else { "." })
+  cells = if chain.is_joined() {
+    filled = filled_columns(chain.pieces, view, scale, first, last)
+    filled.map(is_filled => if is_filled { arrow } else { "." }).join("")
+  } else {
+    arrow.repeat(last - first + 1)
   }
-
-  body.add(after)
 
   // A label moves left to stay inside the figure, if it can.
   label_column = min(first, max(scale.columns() - unicode.display_width(label), 0))
   Bar {
-    body: Placed { column: margin + first - before.size, text: body },
+    body: Placed { column: margin + first - before.size, text: "{before}{cells}{after}" },
     label: Placed { column: margin + label_column, text: label },
   }
 }
