@@ -9,6 +9,11 @@ pub type Fate = mapped(Landing) | unaligned | tied(List<Landing>)
 
 pub data Piece { source: Span, fate: Fate }
 
+// Each piece starts where the one before it ends.
+pub spec fn are_in_a_row(pieces: [Piece]) -> Bool {
+  every i in 1..pieces.size { pieces[i - 1].source.end == pieces[i].source.start }
+}
+
 // What becomes of the wanted bases of a region. It's worked out once, for all the features in it.
 pub type Atlas {
   pub readonly region: Region,
@@ -112,6 +117,7 @@ pub fn Atlas.carry(self, span: Span) -> List<Piece> {
   claim every base in span.start..span.end { result.count(piece => piece.source.has(base)) == 1 }
   claim every piece in result { is_faithful_throughout(piece, @blocks, @region.sequence) }
   claim every piece in result { span.contains(piece.source) }
+  claim are_in_a_row(result)
 
   var pieces = List<Piece>(), done = span.start
   var index = @stretches.partition_point(stretch => stretch.span.end <= span.start)
@@ -124,6 +130,8 @@ pub fn Atlas.carry(self, span: Span) -> List<Piece> {
     invariant every base in span.start..span.end {
       pieces.count(piece => piece.source.has(base)) == if base < done { 1 } else { 0 }
     }
+
+    invariant are_in_a_row(pieces) and if pieces.last() is some(last) { last.source.end == done }
 
     stretch = @stretches[index]
     source = Span { start: done, end: min(stretch.span.end, span.end) }

@@ -1,6 +1,6 @@
 // Carries a track's features into the figure's edition, a group of neighbors at a time.
 import ./answers { Answers }
-import ./atlas { Atlas, Piece, distant_blocks_do_not_matter, is_faithful_throughout }
+import ./atlas { Atlas, Piece, are_in_a_row, distant_blocks_do_not_matter, is_faithful_throughout }
 import ./block_server { Side, is_block_answer }
 import ./blocks { Block, Landing }
 import ./genome { Feature, Region }
@@ -13,6 +13,8 @@ pub type Carried { pub readonly feature: Feature, pub readonly pieces: List<Piec
   claim every base in @feature.region.span.start..@feature.region.span.end {
     @pieces.count(piece => piece.source.has(base)) == 1
   }
+
+  claim are_in_a_row(@pieces)
 
   // No piece grows or shrinks as it lands.
   claim every piece in @pieces {
