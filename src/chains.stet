@@ -53,7 +53,7 @@ spec fn joins(pieces: [Piece], i: Int, j: Int, max_join: Int) -> Bool {
 }
 
 // Some join crosses from before the piece at `at` to it or beyond.
-spec fn is_bridged(pieces: [Piece], at: Int, max_join: Int) -> Bool {
+pub spec fn is_bridged(pieces: [Piece], at: Int, max_join: Int) -> Bool {
   any i in 0..at {
     any j in at..pieces.size { joins(pieces, i, j, max_join) }
   }
@@ -175,10 +175,16 @@ pub fn chains_of(carried: Carried, max_join: Position) -> List<Chain> {
       == not is_bridged(carried.pieces, at, max_join)
   }
 
+  claim (result.size == 1)
+    == every at in 1..carried.pieces.size { is_bridged(carried.pieces, at, max_join) }
+
   var chains = List<Chain>(), first = 0
   proof row_is_ordered(carried.pieces)
   while first < carried.pieces.size {
     invariant 0 <= first <= carried.pieces.size and not is_bridged(carried.pieces, first, max_join)
+    invariant (chains.size == 0) == (first == 0)
+    invariant (chains.size <= 1)
+      == every at in 1..first { is_bridged(carried.pieces, at, max_join) }
     invariant chains.flat_map(chain => chain.pieces) == carried.pieces[..first]
     invariant every at, piece in carried.pieces {
       (any chain in chains { chain.pieces[0] == piece })

@@ -128,6 +128,10 @@ pub fn drawn_span(piece: Piece, view: Region) -> Span? {
 
 // Whether any of the chain's own bases lands in the view. Those that it gained don't count.
 pub fn is_drawn(chain: Chain, view: Region) -> Bool {
+  claim result == any piece in chain.pieces {
+    piece.fate is :mapped(landing) and landing.region.overlaps(view)
+  }
+
   chain.pieces.any(piece => drawn_span(piece, view) is not none)
 }
 
@@ -189,12 +193,29 @@ fn filled_columns(
   first: Int,
   last: Int,
 ) -> List<Bool> {
+  require scale.span == view.span
+  claim result.size == last - first + 1
+  claim every at, is_filled in result {
+    is_filled == any piece in pieces {
+      piece.fate is :mapped(landing) and is_in_column(landing, view, scale, first + at)
+    }
+  }
+
   var cells = List.filled(last - first + 1, false)
   for piece in pieces {
     seen = drawn_span(piece, view) else continue
-    for column in scale.column(seen.start)..=scale.column(seen.end - 1) {
-      cells[column - first] = true
+    (from, to) = (scale.column(seen.start), scale.column(seen.end - 1))
+    prove every column: Int {
+      if piece.fate is :mapped(landing) {
+        is_in_column(landing, view, scale, column) == (from <= column <= to)
+      }
+    } by {
+      if piece.fate is :mapped(landing) {
+        columns_run_from_end_to_end(landing, view, scale, seen, from, to, column)
+      }
     }
+
+    for column in from..=to { cells[column - first] = true }
   }
 
   cells

@@ -3,7 +3,7 @@ import unicode
 import ./atlas { Piece }
 import ./blocks { Landing }
 import ./carried { Carried }
-import ./chains { Chain, Gap, bases_in, chains_of }
+import ./chains { Chain, bases_in, chains_of, is_bridged }
 import ./figure
 import ./genome { Feature, Position, Region, Strand }
 import ./tracks { Track }
@@ -41,9 +41,23 @@ fn needs_listing(pieces: [Piece], view: Region) -> Bool {
 type Verdict = intact | joined | split | unplaced
 
 fn verdict(carried: Carried, max_join: Position) -> Verdict {
+  claim result == verdict_for(carried.pieces, max_join)
+
   if not carried.pieces.any(piece => piece.fate is :mapped(_)) { return :unplaced }
   [only] = chains_of(carried, max_join) else return :split
   if only.is_joined() { :joined } else { :intact }
+}
+
+spec fn verdict_for(pieces: [Piece], max_join: Int) -> Verdict {
+  if (every piece in pieces { piece.fate is not :mapped(_) }) {
+    :unplaced
+  } else if (any at in 1..pieces.size { not is_bridged(pieces, at, max_join) }) {
+    :split
+  } else if pieces.size > 1 {
+    :joined
+  } else {
+    :intact
+  }
 }
 
 data Tally { intact: Int, joined: Int, split: Int, unplaced: Int }
@@ -55,6 +69,12 @@ Tally is Shown {
 }
 
 fn tally(features: [Carried], max_join: Position) -> Tally {
+  // Each feature is counted once.
+  claim result.intact + result.joined + result.split + result.unplaced == features.size
+  claim result.intact == count_of(features, max_join, :intact)
+  claim result.joined == count_of(features, max_join, :joined)
+  claim result.split == count_of(features, max_join, :split)
+
   var counts = Tally { intact: 0, joined: 0, split: 0, unplaced: 0 }
   for carried in features {
     match verdict(carried, max_join) {
@@ -66,6 +86,10 @@ fn tally(features: [Carried], max_join: Position) -> Tally {
   }
 
   counts
+}
+
+spec fn count_of(features: [Carried], max_join: Int, wanted: Verdict) -> Int {
+  features.count(carried => verdict_for(carried.pieces, max_join) == wanted)
 }
 
 data Totals { total: i128, mapped: i128, unmapped: i128 }
