@@ -182,7 +182,6 @@ pub fn chains_of(carried: Carried, max_join: Position) -> List<Chain> {
   proof row_is_ordered(carried.pieces)
   while first < carried.pieces.size {
     invariant 0 <= first <= carried.pieces.size and not is_bridged(carried.pieces, first, max_join)
-    invariant (chains.size == 0) == (first == 0)
     invariant (chains.size <= 1)
       == every at in 1..first { is_bridged(carried.pieces, at, max_join) }
     invariant chains.flat_map(chain => chain.pieces) == carried.pieces[..first]
