@@ -64,7 +64,9 @@ pub fn Chain.is_joined(self) -> Bool { @pieces.size > 1 }
 // Its whole stretch of the old edition.
 pub fn Chain.source(self) -> Span {
   claim result.length() == @pieces.sum(piece => piece.source.length())
+  claim every piece in @pieces { result.contains(piece.source) }
 
+  proof row_is_ordered(@pieces)
   Span { start: @pieces[0].source.start, end: @pieces[@pieces.size - 1].source.end }
 }
 
@@ -175,6 +177,7 @@ pub fn chains_of(carried: Carried, max_join: Position) -> List<Chain> {
       == not is_bridged(carried.pieces, at, max_join)
   }
 
+  // So a feature is one chain just if joins cross all of it.
   claim (result.size == 1)
     == every at in 1..carried.pieces.size { is_bridged(carried.pieces, at, max_join) }
 
