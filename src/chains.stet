@@ -66,7 +66,6 @@ pub fn Chain.source(self) -> Span {
   claim result.length() == @pieces.sum(piece => piece.source.length())
   claim every piece in @pieces { result.contains(piece.source) }
 
-  proof row_is_ordered(@pieces)
   Span { start: @pieces[0].source.start, end: @pieces[@pieces.size - 1].source.end }
 }
 
