@@ -1,7 +1,7 @@
 # Notes
 
 ## Open questions
-None.
+- Is a line on standard error the way that `--bed` should report unmapped bases? The BED file replaces the list and has only mapped pieces, so a dropped or tied gene would vanish without a word, against SPEC.md and rule 1. For now, each track that has unmapped bases gets one line there, with its totals. The bases' positions are only listed without `--bed`.
 
 ## Rules that must always hold
 1. Every base of a feature is either mapped or reported as unmapped, once, so the lengths add up exactly.
@@ -15,6 +15,8 @@ None.
 9. Joining never moves a base, and never makes a lost or tied one count as mapped.
 10. A joined piece adds up in both editions: its old length, less what's lost, plus what's gained, is exactly its new length.
 11. The tally counts each feature once.
+12. A BED line has exactly the stretch and the direction that its piece has without `--bed`.
+13. Whatever a server calls a feature, its BED line has exactly six fields.
 
 ## Other rules that a user would notice
 - The servers speak the program's own protocol, which README.md gives. A token under any name but `next` isn't seen.
@@ -32,7 +34,9 @@ None.
 - A joined piece's lost and gained stretches are listed join by join from the low end of the old edition, lost before gained, even if it's flipped.
 - A track's totals count whole features, including what runs off the figure.
 - A feature that's wholly in a stretch that wasn't searched isn't mentioned. The report names the regions that were.
-- A track that's named twice is fetched once, and drawn twice.
+- A track that's named twice is fetched once, and drawn twice. With `--bed` it's printed twice, and its unmapped bases are reported once.
+- BED lines are sorted by their fields as they're printed, so after control characters have become U+FFFD and an empty label has become `.`. Two pieces that print the same line both keep it.
+- A BED label is `.` only if all of it would be empty. A feature with no name still has pieces such as `[1/2]` and `*`.
 - Features with the same id, place and strand are one feature.
 - A column stands for a whole number of bases, so a figure may be narrower than `--width`.
 - The block server is asked what starts from each searched region, even one with no features. Regions that are at most the figure's length apart share a question, whatever `--max-gap` is.
