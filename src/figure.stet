@@ -149,18 +149,23 @@ fn Bar.end(self) -> Int { max(@body.end(), @label.end()) }
 fn bars_of(track: Track, view: Region, scale: Scale, max_join: Position) -> List<Bar> {
   var bars = List<Bar>()
   for carried in track.features {
-    name = printf.replace_control_chars(carried.feature.id)
     chains = chains_of(carried, max_join)
     for index, chain in chains {
       if not is_drawn(chain, view) { continue }
-      var label = name
-      if chain.is_joined() { label.add("*") }
-      if chains.size > 1 { label.add("[{index + 1}/{chains.size}]") }
+      label = label_of(carried.feature.id, chains, index)
       bars.push(bar(chain, carried.feature.strand, label, view, scale))
     }
   }
 
   bars
+}
+
+// What one of a feature's chains is called, as in G, G* or G[1/2].
+pub fn label_of(name: Str, chains: [Chain], index: Int) -> Text {
+  var label = printf.replace_control_chars(name)
+  if chains[index].is_joined() { label.add("*") }
+  if chains.size > 1 { label.add("[{index + 1}/{chains.size}]") }
+  label
 }
 
 fn bar(chain: Chain, strand: Strand, take label: Text, view: Region, scale: Scale) -> Bar {
