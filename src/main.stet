@@ -2,6 +2,7 @@ import cli
 import io
 import printf
 import settings
+import ./bed
 import ./block_server { BlockServer }
 import ./feature_server { FeatureServer }
 import ./figure
@@ -22,6 +23,7 @@ data Options {
   max_gap: Position?,
   // draw a feature whole across insertions and deletions of up to N bases
   join: Position = 0,
+  bed: Bool,  // print the mapped pieces as BED, counted from 0, in place of the figure
 }
 
 Options is cli.Cli {
@@ -83,13 +85,19 @@ fn main() -> u8 {
 
   tracks.compare(gathered) catch Contradiction(e) { return refuse(e.source, e.error) }
 
-  var lines = figure.draw(view, gathered, options.width, options.join)
-  for track in gathered {
-    lines.append([""] + report.describe(track, view.region, options.join))
-  }
+  if options.bed {
+    for track in gathered {
+      for line in bed.lines(track, options.join) { Console.print(line) }
+    }
+  } else {
+    var lines = figure.draw(view, gathered, options.width, options.join)
+    for track in gathered {
+      lines.append([""] + report.describe(track, view.region, options.join))
+    }
 
-  // The names in these lines came from the servers.
-  for line in lines { Console.print(printf.replace_control_chars(line)) }
+    // The names in these lines came from the servers.
+    for line in lines { Console.print(printf.replace_control_chars(line)) }
+  }
 
   // There's no warning about a figure that couldn't be written.
   if Stdout.flush() is :done { warn_of_empty(gathered) }

@@ -138,6 +138,9 @@ test "a wrong argument is named" {
     ("--edition v2 --join -1 chr1:1-100 genes@v1", "--join"),
     ("--edition v2 --join 1.5 chr1:1-100 genes@v1", "--join"),
     ("--edition v2 --join 9007199254740992 chr1:1-100 genes@v1", "--join"),
+    ("--edition v2 --bed chr1:0-100 genes@v1", "REGION"),
+    ("--edition v2 --bed --width 0 chr1:1-100 genes@v1", "--width"),
+    ("--edition v2 --bed=true chr1:1-100 genes@v1", "--bed"),
   )
   with_servers(() => {
     run = run_command(arguments)
@@ -148,6 +151,18 @@ test "a wrong argument is named" {
 test "--join takes any position, so it's a missing setting that's named" {
   scenarios.run(main, autostart: false, () => {
     run = run_command("--edition v2 --join {each(0, 9007199254740991)} chr1:1-100 genes@v1")
+    expect run.exit_code == 2 and run.stdout == "" and run.stderr.contains("FEATURES_URL")
+  })
+}
+
+test "--bed takes no value, so it's a missing setting that's named" {
+  scenarios.run(main, autostart: false, () => {
+    run = run_command(
+      each(
+        "--edition v2 --bed chr1:1-100 genes@v1",
+        "--edition v2 --join 20 chr1:1-100 genes@v1 --bed",
+      )
+    )
     expect run.exit_code == 2 and run.stdout == "" and run.stderr.contains("FEATURES_URL")
   })
 }
@@ -456,6 +471,99 @@ test "--join doesn't change what's fetched" (seed: u64) {
   plain = copy Peers.questions
   _ = output_for(world)
   expect Peers.questions[plain.size..].sorted() == plain.sorted()
+}
+
+// ## BED
+
+const bed_command = "--edition v2 --bed c:1-100 genes@v1"
+
+fn bed_gene(name: Str = "G", strand: Str = "+") -> Gene { gene("v1", name, "a:11-70", strand) }
+fn shifted() -> Link { link("a:1-100", "c:21-120") }
+
+fn run_bed(links: List<Link>, genes: List<Gene>, options: Str = "") -> CommandResult {
+  Peers.set(links, genes)
+  var run = CommandResult {}
+  with_servers(() => run = run_command("{bed_command} {options}"))
+  run
+}
+
+// A run that prints these lines for genes@v1, in which a space stands for a tab.
+fn bed_of(lines: [Str]) -> CommandResult {
+  body = lines.map(line => line.replace(" ", "\t") + "\n").join("")
+  CommandResult { stdout: "# genes@v1\n{body}" }
+}
+
+test "a BED line counts from 0, and leaves out the end" {
+  expect run_bed([shifted()], [bed_gene()]) == bed_of(["c 30 90 G 0 +"])
+}
+
+test "a flip turns a BED line round, if its gene has a direction" {
+  (recorded, landed) = each(("+", "-"), ("-", "+"), (".", "."))
+  expect run_bed([link("a:1-100", "c:11-110", "-")], [bed_gene("G", recorded)])
+    == bed_of(["c 40 100 G 0 {landed}"])
+}
+
+test "each piece has a BED line, and a joined piece has one for its whole stretch" {
+  links = [link("a:1-30", "c:61-90"), link("a:31-100", "c:111-180")]
+  expect run_bed(links, [bed_gene()]) == bed_of(["c 70 90 G[1/2] 0 +", "c 110 150 G[2/2] 0 +"])
+  expect run_bed(links, [bed_gene()], "--join 20") == bed_of(["c 70 150 G* 0 +"])
+}
+
+test "a piece on another sequence has a BED line too" {
+  expect run_bed([link("a:1-30", "d:1-30"), link("a:31-100", "c:81-150")], [bed_gene()])
+    == bed_of(["c 80 120 G[2/2] 0 +", "d 10 30 G[1/2] 0 +"])
+}
+
+test "a gene's name can't add a field or a line to the BED, or leave a field empty" {
+  (name, label) = each(("A\tB", "A\u{fffd}B"), ("A\r\nB", "A\u{fffd}\u{fffd}B"), ("", "."))
+  expect run_bed([shifted()], [bed_gene(name)]) == bed_of(["c 30 90 {label} 0 +"])
+}
+
+test "nor can a sequence's name, and a piece of a nameless gene keeps its number" {
+  expect run_bed([link("a:1-30", "d\t\n:1-30"), link("a:31-100", "c:81-150")], [bed_gene("")])
+    == bed_of(["c 80 120 [2/2] 0 +", "d\u{fffd}\u{fffd} 10 30 [1/2] 0 +"])
+}
+
+test "an edition's name can't add a line to the BED" {
+  with_servers(() => {
+    run = run_command("-e v\u{2028}2 --bed c:1-100 genes@v\u{2028}2")
+    expect run.stdout == "# genes@v\u{fffd}2\n"
+  })
+}
+
+test "BED lines are sorted as they're printed, with text by code point" {
+  names: [Str] = ["\u{1f331}", "\t", "\n", "é", "a", "Z", "", "-"]
+  genes = names.map(name => bed_gene(name)) + [bed_gene("a", "."), bed_gene("a", "-")]
+  expect run_bed([shifted()], genes) == bed_of([
+    "c 30 90 - 0 +",
+    "c 30 90 . 0 +",
+    "c 30 90 Z 0 +",
+    "c 30 90 a 0 +",
+    "c 30 90 a 0 -",
+    "c 30 90 a 0 .",
+    "c 30 90 é 0 +",
+    "c 30 90 \u{fffd} 0 +",
+    "c 30 90 \u{fffd} 0 +",
+    "c 30 90 \u{1f331} 0 +",
+  ])
+}
+
+test "a track with no features has its comment in the BED, and its warning" {
+  expect run_bed([shifted()], []) == CommandResult { ..bed_of([]), stderr: warning("genes@v1") }
+}
+
+test "there's no BED if the feature server answers 404" {
+  Peers.set([shifted()], [])
+  with_servers(() => {
+    set_peer("features", :status(404))
+    run = run_command(bed_command)
+    expect run.exit_code == 1 and run.stdout == ""
+  })
+}
+
+test "there's no BED if a later track fails" {
+  run = run_bed([shifted()], [bed_gene()], "typo@v1")
+  expect run.exit_code == 1 and run.stdout == ""
 }
 
 // ## Tracks with no features
