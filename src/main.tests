@@ -566,6 +566,14 @@ test "there's no BED if a later track fails" {
   expect run.exit_code == 1 and run.stdout == ""
 }
 
+test "--bed doesn't change what's fetched" (seed: u64) {
+  world = World.random(seed)
+  _ = output_for(world)
+  plain = copy Peers.questions
+  _ = output_for(World { ..world, is_bed: true })
+  expect Peers.questions[plain.size..].sorted() == plain.sorted()
+}
+
 // ## Tracks with no features
 
 fn warning(source: Str) -> Text {
@@ -794,6 +802,11 @@ test "with --join, the bars are the model's, and the rows of blocks don't change
   expect read_drawings(output_for(world)) == world.drawings()
 }
 
+test "the BED is the model's, with or without --join" (seed: u64) {
+  world = World { ..each(World.random(seed), World.random_with_joins(seed)), is_bed: true }
+  expect output_for(world) == world.bed()
+}
+
 test "the row of blocks doesn't depend on the features or on --max-gap" (seed: u64) {
   world = World.random(seed)
   bare = World { ..world, genes: [], max_gap: each(0, 100) }
@@ -805,6 +818,7 @@ test "tracks that are named again are listed again, and warned about once" (seed
   once = World.random(seed)
   twice = World { ..once, sources: once.sources + once.sources.reversed() }
   expect read_list(output_for(twice)) == twice.list()
+  expect output_for(World { ..twice, is_bed: true }) == twice.bed()
 }
 
 test "the title gives the scale, and each tick is in the column that has its base" (seed: u64) {

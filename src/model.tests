@@ -12,6 +12,7 @@ pub data World {
   width: Int,
   max_gap: Int?,
   join: Int = 0,
+  is_bed: Bool = false,
 }
 
 // ## Making one up
@@ -131,7 +132,8 @@ pub fn World.command(self) -> Text {
   sources = @sources.map(((track, edition)) => "{track}@{edition}").join(" ")
   gap = if @max_gap is some(bases) { " --max-gap {bases}" } else { "" }
   join = if @join > 0 { " --join {@join}" } else { "" }
-  "-e v2 -w {@width} {view} {sources}{gap}{join}"
+  bed = if @is_bed { " --bed" } else { "" }
+  "-e v2 -w {@width} {view} {sources}{gap}{join}{bed}"
 }
 
 // ## Where a base goes
@@ -432,6 +434,36 @@ pub fn read_list(output: Str) -> List<Text> {
 
 fn is_destination(line: Str) -> Bool { line.starts_with("a:") or line.starts_with("b:") }
 
+// ## BED
+
+pub fn World.bed(self) -> Text {
+  var output = ""
+  for (track, edition) in @sources {
+    output.add("# {track}@{edition}\n")
+    pieces = @found(track, edition).flat_map(gene => @mapped_pieces(gene))
+    for (sequence, first, last, name, strand) in pieces.sorted() {
+      output.add("{sequence}\t{first - 1}\t{last}\t{name}\t0\t{strand}\n")
+    }
+  }
+
+  output
+}
+
+// Each one's sequence, first and last base, label and direction.
+fn World.mapped_pieces(self, gene: Gene) -> List<(Text, Int, Int, Text, Text)> {
+  wholes = @wholes(gene)
+  var pieces = List<(Text, Int, Int, Text, Text)>()
+  for at, whole in wholes {
+    [spot] = whole.runs[0].spots else continue
+    place = extent(whole.landings())
+    pieces.push(
+      (place.sequence, place.first, place.last, label(gene, wholes, at), spot.strand(gene))
+    )
+  }
+
+  pieces
+}
+
 // ## The figure
 
 // A word of the figure, and its column. The view's first column is 0.
@@ -517,14 +549,18 @@ fn World.bars(self, gene: Gene) -> List<Bar> {
     if landing.first < @view.first { body = Word { column: -1, text: "~{body.text}" } }
     if landing.last > @view.last { body.text.add("~") }
 
-    name = if whole.runs.size > 1 { "{gene.id}*" } else { gene.id }
-    text = if wholes.size == 1 { name } else { "{name}[{at + 1}/{wholes.size}]" }
+    text = label(gene, wholes, at)
     var column = first
     while column > 0 and column + text.size > @columns().size { column -= 1 }
     bars.push(Bar { body, label: Word { column, text } })
   }
 
   bars
+}
+
+fn label(gene: Gene, wholes: [Whole], at: Int) -> Text {
+  name = if wholes[at].runs.size > 1 { "{gene.id}*" } else { gene.id }
+  if wholes.size == 1 { name } else { "{name}[{at + 1}/{wholes.size}]" }
 }
 
 // Reads the tracks, which come between the ruler and the key.
