@@ -100,7 +100,10 @@ fn main() -> u8 {
   }
 
   // There's no warning about a figure that couldn't be written.
-  if Stdout.flush() is :done { warn_of_empty(gathered) }
+  if Stdout.flush() is :done {
+    warn_of_empty(gathered)
+    if options.bed { note_unmapped(gathered) }
+  }
 
   0
 }
@@ -112,6 +115,19 @@ fn warn_of_empty(tracks: [Track]) {
     name = printf.replace_control_chars("{source}")
     io.print_error(
       "twomaps: warning: {name} has no features here; check that track and sequence names match exactly"
+    )
+  }
+}
+
+// BED has no line for an unmapped base, so without this a dropped or tied gene would just vanish.
+fn note_unmapped(tracks: [Track]) {
+  var seen = Set<Source>()
+  for track in tracks {
+    if not seen.add(track.source) { continue }
+    totals = report.balance_if_unmapped(track.features) else continue
+    name = printf.replace_control_chars("{track.source}")
+    io.print_error(
+      "twomaps: note: {name} has {totals}; run without --bed to list the unmapped ones"
     )
   }
 }

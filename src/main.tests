@@ -548,6 +548,25 @@ test "BED lines are sorted as they're printed, with text by code point" {
   ])
 }
 
+fn note(source: Str, totals: Str) -> Text {
+  "twomaps: note: {source} has {totals}; run without --bed to list the unmapped ones\n"
+}
+
+test "a tied or dropped gene has no BED line, and doesn't vanish without a word" {
+  links: List<Link> = each(
+    [shifted(), link("a:1-100", "d:1-100")],
+    [link("a:1-10", "c:1-10"), link("a:71-100", "c:11-40")],
+  )
+  stderr = note("genes@v1", "60 bases = 0 mapped + 60 unmapped")
+  expect run_bed(links, [bed_gene()]) == CommandResult { ..bed_of([]), stderr }
+}
+
+test "the bases that a joined BED line lost are reported as unmapped" {
+  stderr = note("genes@v1", "60 bases = 57 mapped + 3 unmapped")
+  expect run_bed(deletion_and_insertion(), [bed_gene()], "--join 20")
+    == CommandResult { ..bed_of(["c 10 87 G* 0 +"]), stderr }
+}
+
 test "a track with no features has its comment in the BED, and its warning" {
   expect run_bed([shifted()], []) == CommandResult { ..bed_of([]), stderr: warning("genes@v1") }
 }
@@ -775,7 +794,9 @@ fn output_for(world: World) -> Text {
   with_servers(() => {
     run = run_command(world.command())
     expect run.exit_code == 0
-    expect run.stderr == world.empty_tracks().map(source => warning(source)).join("")
+    warnings = world.empty_tracks().map(source => warning(source))
+    notes = world.tracks_to_note().map(((source, totals)) => note(source, totals))
+    expect run.stderr == (warnings + notes).join("")
     output = run.stdout
   })
 

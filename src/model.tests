@@ -464,6 +464,19 @@ fn World.mapped_pieces(self, gene: Gene) -> List<(Text, Int, Int, Text, Text)> {
   pieces
 }
 
+// With --bed, the tracks that have unmapped bases and their totals, each once and in order.
+pub fn World.tracks_to_note(self) -> List<(Text, Text)> {
+  var notes = List<(Text, Text)>()
+  for (track, edition) in @sources {
+    totals = @totals(@found(track, edition))
+    if @is_bed and not totals.ends_with("+ 0 unmapped") {
+      notes.push_unique(("{track}@{edition}", totals))
+    }
+  }
+
+  notes
+}
+
 // ## The figure
 
 // A word of the figure, and its column. The view's first column is 0.

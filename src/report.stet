@@ -128,6 +128,11 @@ fn balance(features: [Carried]) -> Text {
   "{"{total}".with_commas()} {noun} = {"{mapped}".with_commas()} mapped + {"{unmapped}".with_commas()} unmapped"
 }
 
+// Returns the totals, unless every base is mapped.
+pub fn balance_if_unmapped(features: [Carried]) -> Text? {
+  if add_up(features).unmapped > 0 { balance(features) } else { none }
+}
+
 fn listing(carried: Carried, view: Region, max_join: Position) -> List<Text> {
   feature = carried.feature
   chains = chains_of(carried, max_join)
