@@ -25,9 +25,31 @@ assert all(f"\n\n{paragraph}\n\n" in joined for paragraph in excerpt.split("\n\n
 assert "genes@v2: 4 features, 4,600 bases = 4,600 mapped + 0 unmapped\n\n" in joined, joined
 assert "CHS[1/2]    CHS[2/2]" in draw("--join", "1099")
 
+
+def bed(region):
+    arguments = [os.environ["PROGRAM"], "--edition", "v2", "--bed", region, "genes@v2", "genes@v1"]
+    return subprocess.run(servers + arguments, check=True, capture_output=True, text=True)
+
+
+run = bed("chr1:10001-13000")
+assert run.stderr == "" and run.stdout.splitlines() == [
+    "# genes@v2",
+    "chr1\t10400\t11600\tRBCS1\t0\t+",
+    "chr1\t12200\t13000\tNEW7\t0\t-",
+    "# genes@v1",
+    "chr1\t9500\t10200\tLHCB2\t0\t-",
+    "chr1\t10400\t11600\tRBCS1\t0\t+",
+    "chr1\t11500\t12000\tCHS[1/2]\t0\t+",
+    "chr1\t13100\t13500\tCHS[2/2]\t0\t+",
+], run
+assert f"```text\n{run.stdout}```" in readme, run
+run = bed("chr1:10001-20000")
+assert f"\n\n    {run.stderr}\n" in readme, run
+
 # An empty track is only warned about if its figure was written.
 nowhere = servers + [os.environ["PROGRAM"], "--edition", "v2", "Chr1:10001-20000", "genes@v1"]
 for path, exit_code, warnings in ("/dev/null", 0, 1), ("/dev/full", 101, 0):
-    with open(path, "w") as out:
-        run = subprocess.run(nowhere, stdout=out, stderr=subprocess.PIPE, text=True)
-    assert (run.returncode, run.stderr.count("warning")) == (exit_code, warnings), run
+    for options in [], ["--bed"]:
+        with open(path, "w") as out:
+            run = subprocess.run(nowhere + options, stdout=out, stderr=subprocess.PIPE, text=True)
+        assert (run.returncode, run.stderr.count("warning")) == (exit_code, warnings), run

@@ -109,6 +109,11 @@ def pieces_that_join_in_pairs(n):
     return joined_pieces(n, landing=lambda i: i // 2 * 40 + i % 2 * 15)
 
 
+def many_pieces_as_bed(n):
+    blocks, features, arguments = many_pieces(n)
+    return blocks, features, arguments + ["--bed"]
+
+
 def many_scaffolds(n):
     blocks = [block((f"s{i}", 0), ("b", i * 10), 10) for i in range(n)]
     return blocks, [feature(f"s{i}", 0, 20) for i in range(n)], [f"b:1-{n * 10}", "genes@v1"]
@@ -133,6 +138,7 @@ WORLDS = [
     (many_joined_genes, 5000),
     (pieces_that_all_join, 12_500),
     (pieces_that_join_in_pairs, 12_500),
+    (many_pieces_as_bed, 10_000),
     (many_scaffolds, 200),
     (many_tracks, 5),
 ]

@@ -46,3 +46,12 @@ joined = len(range(4, BLOCKS, 6))
 assert f"  0 intact, {joined:,} joined, {genes - joined + 1:,} split, 0 unplaced" in output
 assert output.count("joined: 2,000 - 1,000 lost + 0 gained = 1,000") == joined
 assert output.count("[3/3]") == genes - joined
+
+# In BED, the chromosome has a line for each block and each gene has two, which hold every mapped base.
+run = subprocess.run([sys.executable, servers, "features.bed", "blocks.tsv", *command, "--bed"],
+                     check=True, capture_output=True, text=True)
+comment, *lines = run.stdout.splitlines()
+spans = [(int(start), int(end)) for _, start, end, _, _, _ in (line.split("\t") for line in lines)]
+assert comment == "# genes@v1" and len(spans) == BLOCKS + genes * 2 and spans == sorted(spans)
+assert sum(end - start for start, end in spans) == mapped
+assert f"{total:,} bases = {mapped:,} mapped + {total - mapped:,} unmapped" in run.stderr
