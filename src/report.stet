@@ -130,6 +130,10 @@ fn balance(features: [Carried]) -> Text {
 
 // Returns the totals, unless every base is mapped.
 pub fn balance_if_unmapped(features: [Carried]) -> Text? {
+  claim (result is none) == every carried in features {
+    every piece in carried.pieces { piece.fate is :mapped(_) }
+  }
+
   if add_up(features).unmapped > 0 { balance(features) } else { none }
 }
 
