@@ -67,3 +67,66 @@ Each of these looks deliberate, and each could hurt a user. All but the last two
 - NOTES.md says that a joined piece's label starts where its bar does. At the right edge it moves
   left to fit, as any label does, so it's the note that seems wrong.
 - After a timeout, the HTTP library logs "10 s by default", though a try gets its 30 s.
+
+## 2027-01-09, a second review, of 316bc54
+The code is the same as above, so those bugs are still open. I found no misplaced base, wrong
+direction, quiet tie or panic. There's one more slow input, and one small bug in the retries.
+
+**Tried,** on the built program, with servers of my own:
+- 600 genomes made by deleting, inserting, moving, copying and flipping bases. The BED put each base
+  where the edits had, a narrower region gave the same lines, and converting the BED back gave the
+  original places. Shuffling and repeating the servers' items didn't change the BED.
+- Every code point in the names of genes and sequences, through the URLs, paging, the list and BED.
+- A reader that waits 70 s, a terminal, a non-blocking pipe, signals, a 35 s suspension, and a closed
+  or full standard error.
+- HTTPS, 1xx answers, trailers, damaged and oversized gzip, deep or wide unknown fields, connections
+  lost at each stage, rate limits, and one 404 among calls that hang.
+- 40,000 scaffolds, 100,000 pages, 8,000 tracks, 400,000 genes in one place, and 80,000 nested blocks.
+
+### Bugs
+As above, everything counts from 1, and blocks lead from v1 to v2 on `+`.
+
+**1. It takes minutes if some long features each span many searched regions.** This is like the first
+review's bug 1, but the blocks are ordinary and never overlap, so a fix for that one may miss it.
+- Input: for each i from 0 to 3,999, a block from a:(1,000i + 1)-(1,000i + 990) to
+  b:(990i + 1)-(990i + 990), with score 900. There are 100 features, Q0 to Q99, each a:1-4,000,000, as
+  in a track of QTLs. Run `--edition v2 --bed --max-gap 0 b:1-3960000 genes@v1`.
+- Right: a second or two. Without `--max-gap 0` the same bytes take 0.1 s. With it, 400,000 short
+  features take 1 s, for as many calls, items and lines. README.md says that time grows in step, and
+  its exception is only for long blocks.
+- Seen: 116 s of processor time. With half of the blocks, and features half as long, it's 29 s.
+- The default `--max-gap` does it too, if the old stretches are far apart. Blocks from the one base
+  a:(10,000i + 1) to b:(i + 1), and 100 features at a:1-40,000,000, take 115 s for b:1-4000.
+
+**2. Small: a 503 isn't tried again if its body is wrongly marked as gzip.**
+- Input: the first call gets a 503 with `Content-Encoding: gzip` and the plain body `busy`. Every
+  later call would get a good answer.
+- Right: a second try, and then the output. NOTES.md gives a 503 three tries, "by the status alone".
+  A 200 with damaged gzip is tried again.
+- Seen: one call, no output and exit code 1.
+
+### For the owner to decide
+Each of these may be deliberate, and none is in the list above.
+- **A server with a rate limit can make a figure impossible,** and no option slows the calls down. At
+  15 calls a second, with a 429 that has no `Retry-After`, a figure from 40 scaffolds fails in 0.3 s,
+  having used its three tries. At 3 a second, one from 30 fails even with `Retry-After: 1`.
+- **A server that answers every second try is given up on.** If each call gets one 503 and then its
+  answer, a figure from 2,000 scaffolds fails after 20 s, as the server has "kept failing".
+- **Tied copies fill memory even if their ends are the same,** which README.md's exception doesn't
+  cover. With `--bed`, 4,000 one-base features on a repeat with 4,000 tied copies take 1 GB, and 8,000
+  of each take 4 GB, to print only the comment.
+- **Long features fill memory, even in a small figure.** 1,000 that each span 50,000 blocks take 6.9 GB
+  with `--join 20 --bed b:1-10000`, to print 1,000 lines.
+- **A failure under any name but `error` is missed.** A page with some items and
+  `"errors": ["shard 2 is down"]` gives a BED that looks complete, with no warning and exit code 0.
+- **A gene can be shared out between two copies that are equally good overall.** Say that its halves
+  score 900 and 800 on c, and 800 and 900 on d. It's shown as split, half on each, and nothing says
+  that either copy would hold all of it.
+- **If no block leads into the figure, the feature server is never called.** So one that's down still
+  gives exit code 0, and the warning says to check the names.
+- **A server that keeps one token for a whole scan is refused,** for going "round in a circle", even if
+  each page has new items. Neither README.md nor NOTES.md says that tokens must differ.
+
+### Also noticed
+- A tie's destinations are listed in the server's order, so the same data can print two ways.
+- A 503 with the header `x-should-retry: false` gets one try, which NOTES.md doesn't mention.
