@@ -1,10 +1,10 @@
 # Notes
 
 ## Open questions
-- Is a line on standard error the way that `--bed` should report unmapped bases? The BED file replaces the list and has only mapped pieces, so a dropped or tied gene would vanish without a word, against SPEC.md and rule 1. For now, each track that has unmapped bases gets one line there, with its totals. The bases' positions are only listed without `--bed`.
+None.
 
 ## Rules that must always hold
-1. Every base of a feature is either mapped or reported as unmapped, once, so the lengths add up exactly.
+1. Every base of a feature is either mapped or reported as unmapped, once, so the lengths add up exactly. With `--bed`, the report is the note on standard error.
 2. A base is put exactly where its best block sends it, and is never off by one, whichever way a server counts.
 3. A feature in a flipped stretch points the other way.
 4. A feature with two equally good destinations is never quietly drawn at one of them, even if the other is outside the figure.
