@@ -141,6 +141,8 @@ test "a wrong argument is named" {
     ("--edition v2 --bed chr1:0-100 genes@v1", "REGION"),
     ("--edition v2 --bed --width 0 chr1:1-100 genes@v1", "--width"),
     ("--edition v2 --bed=true chr1:1-100 genes@v1", "--bed"),
+    ("--edition v2 --max-gap -1 b:1-1000 genes@v1", "--max-gap"),
+    ("--edition v2 --max-gap 1.5 b:1-1000 genes@v1", "--max-gap"),
   )
   with_servers(() => {
     run = run_command(arguments)
@@ -161,6 +163,18 @@ test "--bed takes no value, so it's a missing setting that's named" {
       each(
         "--edition v2 --bed chr1:1-100 genes@v1",
         "--edition v2 --join 20 chr1:1-100 genes@v1 --bed",
+      )
+    )
+    expect run.exit_code == 2 and run.stdout == "" and run.stderr.contains("FEATURES_URL")
+  })
+}
+
+test "--max-gap may be 0, and a name may have any character, so it's a missing setting that's named" {
+  scenarios.run(main, autostart: false, () => {
+    run = run_command(
+      each(
+        "--edition v2 --bed --max-gap 0 b:1-3960000 genes@v1",
+        "--edition v2 c\u{200e}:1-100 genes@v1",
       )
     )
     expect run.exit_code == 2 and run.stdout == "" and run.stderr.contains("FEATURES_URL")
