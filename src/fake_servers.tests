@@ -17,12 +17,19 @@ pub type Quirk =
   | adds_to(page: Int, members: Text)  // just this one does, counted from 0 over both servers
   | second_block_pages(body: Text)  // blocks come one to a page, and this replaces each second one
 
+// Both servers together answer this many calls in each period, and any more with a 429.
+pub data RateLimit { calls: Int, period: Duration = 1s, retry_after: Text? = none }
+
 // The tracks are "genes" and "repeats", and each link leads from v1 or v3 to v2.
 pub shared data FakeServers {
   genes: List<Gene> = [],
   links: List<Link> = [],
   lapse: Lapse? = none,
   quirk: Quirk? = none,
+  rate_limit: RateLimit? = none,
+
+  // How many calls have come in each period of the rate limit.
+  calls_by_period: Map<Int, Int> = Map(),
 
   // Each query so far, apart from those for a later page.
   questions: List<Text> = [],
@@ -39,6 +46,7 @@ pub shared data FakeServers {
 
 pub FakeServers is Peers {
   fn respond(edit self, request: PeerRequest) -> FakeResponse {
+    if @refusal(request.at) is some(response) { return response }
     if request.query.get("page") is some(token) {
       if request.peer == "blocks" and @quirk is :second_block_pages(body) {
         return FakeResponse { body }
@@ -71,6 +79,17 @@ pub FakeServers is Peers {
   }
 }
 
+// Counts a call, and returns a 429 if it's over the rate limit.
+fn FakeServers.refusal(edit self, now: Moment) -> FakeResponse? {
+  limit = try @rate_limit
+  edit calls = @calls_by_period.get_or_insert(now.ms() / limit.period.ms(), 0)
+  calls += 1
+  if calls <= limit.calls { return none }
+  var response = FakeResponse { status: 429 }
+  if limit.retry_after is some(wait) { response.headers.push(("retry-after", wait)) }
+  response
+}
+
 // Pages are short, so that most tests need several.
 fn FakeServers.page(edit self, peer: Str, items: [Text]) -> FakeResponse {
   size = if peer == "blocks" and @quirk is :second_block_pages(_) { 1 } else { 3 }
@@ -93,6 +112,7 @@ fn FakeServers.page(edit self, peer: Str, items: [Text]) -> FakeResponse {
 
 pub fn FakeServers.set_quirk(edit self, take quirk: Quirk) { @quirk = quirk }
 pub fn FakeServers.set_lapse(edit self, take lapse: Lapse) { @lapse = lapse }
+pub fn FakeServers.set_rate_limit(edit self, take limit: RateLimit) { @rate_limit = limit }
 
 pub fn FakeServers.set(edit self, take links: List<Link>, take genes: List<Gene>) {
   @links = links

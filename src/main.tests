@@ -3,7 +3,7 @@ import server/scenarios {
   Behavior, CommandResult, Peers, checkpoint, peer_address, run_command, set_peer,
   set_peer_behavior,
 }
-import ./fake_servers { FakeServers, Gene, Lapse, Link, gene, link }
+import ./fake_servers { FakeServers, Gene, Lapse, Link, RateLimit, gene, link }
 import ./model { World, read_drawings, read_list, read_words }
 
 with scenarios
@@ -263,6 +263,44 @@ test "the order in which calls are answered makes no difference" {
     expect calm.stdout.contains("6 features, 27 bases = 21 mapped + 6 unmapped")
     expect simulate(only: [], () => run_command("-e v2 b:1-30 genes@v1")) == calm
   })
+}
+
+// ## A server with a rate limit
+
+// Runs the command on a region that comes from this many scaffolds, each with a gene. Returns how
+// long it took too.
+fn run_on_scaffolds(count: Int, take limit: RateLimit) -> (CommandResult, Duration) {
+  Peers.set(
+    List.filled_by(count, i => link("s{i}:1-100", "c:{100 * i + 1}-{100 * i + 100}", score: 900)),
+    List.filled_by(count, i => gene("v1", "G{i}", "s{i}:11-70")),
+  )
+  Peers.set_rate_limit(limit)
+  var run = CommandResult {}, time = 0s
+  with_servers(() => {
+    started = Clock.monotonic()
+    run = run_command("--edition v2 --bed c:1-{100 * count} genes@v1")
+    time = Clock.monotonic() - started
+  })
+
+  (run, time)
+}
+
+test "a region from many scaffolds is fetched in spite of a rate limit" {
+  (count, limit) = each(
+    (8, RateLimit { calls: 15 }),
+    (30, RateLimit { calls: 3 }),
+    (30, RateLimit { calls: 3, retry_after: "1" }),
+  )
+  lines = List.filled_by(count, i => "c {100 * i + 10} {100 * i + 70} G{i} 0 +")
+  expect run_on_scaffolds(count, limit).0 == bed_of(lines.map(line => line[..]))
+}
+
+test "a server that only sends 429 is given up after two minutes, or at once if it asks for more" {
+  (limit, seconds) =
+    each((RateLimit { calls: 0 }, 120), (RateLimit { calls: 0, retry_after: "3600" }, 0))
+  (run, time) = run_on_scaffolds(8, limit)
+  expect run.exit_code == 1 and run.stdout == "" and run.stderr.contains("429")
+  expect time.seconds() == seconds
 }
 
 // ## A server that says it failed
