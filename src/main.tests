@@ -1,4 +1,5 @@
 // These tests run the real main against fakes of both servers.
+import sim
 import server/scenarios {
   Behavior, CommandResult, Peers, checkpoint, peer_address, run_command, set_peer,
   set_peer_behavior,
@@ -293,6 +294,15 @@ test "a region from many scaffolds is fetched in spite of a rate limit" {
   )
   lines = List.filled_by(count, i => "c {100 * i + 10} {100 * i + 70} G{i} 0 +")
   expect run_on_scaffolds(count, limit).0 == bed_of(lines.map(line => line[..]))
+}
+
+test "a call isn't given up while its server answers others, in whatever order they come" {
+  Peers.set(List.filled_by(5, i => link("s{i}:1-1", "b:{i + 1}-{i + 1}")), [])
+  with_servers(() => {
+    unlimited = run_command("-e v2 b:1-5 genes@v1")
+    Peers.set_rate_limit(RateLimit { calls: 1, period: 100s, retry_after: "25" })
+    expect simulate(only: [], () => run_command("-e v2 b:1-5 genes@v1")) == unlimited
+  })
 }
 
 test "a server that only sends 429 is given up after two minutes, or at once if it asks for more" {
@@ -885,6 +895,15 @@ test "the row of blocks doesn't depend on the features or on --max-gap" (seed: u
   bare = World { ..world, genes: [], max_gap: each(0, 100) }
   expect read_drawings(output_for(bare)).map(drawing => drawing.blocks)
     == world.drawings().map(drawing => drawing.blocks)
+}
+
+// With the longest period, a call can be refused for minutes while others are answered.
+test "a rate limit makes no difference to the output" (seed: u64) {
+  world = World.random(seed)
+  unlimited = output_for(world)
+  (period, retry_after) = sim.one_of([(1s, "0"[..]), (1s, "soon"), (7s, "1"), (100s, "30")])
+  Peers.set_rate_limit(RateLimit { calls: 1 + Sim.below(3), period, retry_after })
+  expect output_for(world) == unlimited
 }
 
 test "tracks that are named again are listed again, and warned about once" (seed: u64) {

@@ -1,3 +1,4 @@
+import time
 import web
 
 // Returns the list that a server gives with these replies, or none if it's refused.
@@ -41,6 +42,88 @@ test "a page that ends when its connection does is read, unless it was cut short
   response = web.Response { status: 200, body: copy page.bytes[..size], maybe_truncated: true }
   list = fetch([:response(response)])
   if size == page.size { expect list == [1, 23] } else { expect list is none }
+}
+
+// ## Being told to wait
+
+type Seconds = Int where 0 <= it <= 39
+
+// The ways to say 429. Three in a row ask for less than two minutes in all.
+type Refusal = bare | asking(Seconds) | unreadable | final | broken_off
+type Refusals = List<Refusal> where it.size <= 3
+
+fn Refusal.reply(self) -> web.SendResult {
+  match self {
+    :bare => web.reply(429)
+    :asking(seconds) => web.reply(429, headers: [("retry-after", "{seconds}")])
+    :unreadable => web.reply(429, headers: [("retry-after", "soon")])
+    :final => web.reply(429, `{"error":"slow down"}`, [("x-should-retry", "false")])
+    :broken_off => :truncated(429, :ended_early)
+  }
+}
+
+fn Refusal.wait(self) -> Duration {
+  if self is :asking(seconds) { 1s * max(seconds, 1) } else { 1s }
+}
+
+type Reply = page | last_page | down | down_for_a_second | missing
+
+fn Reply.reply(self, at: Int) -> web.SendResult {
+  match self {
+    :page => web.reply(200, json.object().put("items", [at]).put("next", "token {at}").finish())
+    :last_page => web.reply(200, json.object().put("items", [at]).finish())
+    :down => web.reply(500)
+    :down_for_a_second => web.reply(503, headers: [("retry-after", "1")])
+    :missing => web.reply(404)
+  }
+}
+
+fn timed_fetch(take replies: List<web.SendResult>) -> (List<Int>?, Duration) {
+  started = Clock.monotonic()
+  list = fetch(replies)
+  (list, Clock.monotonic() - started)
+}
+
+test "429s among any other replies make no difference to the list" (
+  steps: List<(Refusals, Reply)>,
+) {
+  var plain = List<web.SendResult>(), limited = List<web.SendResult>()
+  for at, (refusals, reply) in steps + [([], :last_page)] {
+    plain.push(reply.reply(at))
+    limited.append(refusals.map(refusal => refusal.reply()) + [reply.reply(at)])
+  }
+
+  expect fetch(limited) == fetch(plain)
+}
+
+test "each 429 is waited out for as long as it asks, and at least a second" (refusals: Refusals) {
+  (list, taken) = timed_fetch(refusals.map(refusal => refusal.reply()) + [Reply.last_page.reply(1)])
+  expect list == [1] and taken.seconds() == refusals.sum(refusal => refusal.wait().seconds())
+}
+
+test "a 429 may ask for a wait until a date" {
+  // A test begins just after 09:00 that day.
+  refusal = web.reply(429, headers: [("retry-after", "Mon, 01 Mar 2027 09:01:30 GMT")])
+  expect fetch([refusal, Reply.last_page.reply(1)]) == [1]
+  expect time.format(Clock.now()).starts_with("2027-03-01T09:01:30")
+}
+
+test "a 429 may ask for two minutes, and no more" {
+  (wait, expected) = each<(Str, (List<Int>?, Int))>(
+    ("120", ([1], 120)),
+    ("121", (none, 0)),
+    ("99999999999999999999", (none, 0)),
+  )
+  (list, taken) =
+    timed_fetch([web.reply(429, headers: [("retry-after", wait)]), Reply.last_page.reply(1)])
+  expect (list, taken.seconds()) == expected
+}
+
+test "a server may send nothing but 429 for two minutes, and any other answer starts them again" {
+  refusals = List.filled(120, web.reply(429))
+  before = refusals + [each(Reply.page, :down, :down_for_a_second).reply(1)]
+  expect fetch(before + refusals + [Reply.last_page.reply(1)]) == [1]
+  expect fetch(before + refusals + [web.reply(429), Reply.last_page.reply(1)]) is none
 }
 
 // ## Pages that report an error
