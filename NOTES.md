@@ -17,6 +17,7 @@ None.
 11. The tally counts each feature once.
 12. A BED line has exactly the stretch and the direction that its piece has without `--bed`.
 13. Whatever a server calls a feature, its BED line has exactly six fields.
+14. A server that only makes me wait gives the same output as one that doesn't.
 
 ## Other rules that a user would notice
 - The servers speak the program's own protocol, which README.md gives. A token under any name but `next` isn't seen.
@@ -43,5 +44,7 @@ None.
 - Names of sequences are compared exactly. A feature or block outside the region that was asked for is an error, and so is one with no bases, with an empty name for a sequence, or with a position above 2^53 - 1.
 - It's an error if a server sends an item in one answer, and leaves it out of another whose region it overlaps, or sends it there with any difference. Blocks are compared across all the tracks of an edition, and features within a track. Order and repeats don't matter.
 - A try gets 30 seconds, a page may be up to 16 MiB, and a server gets at most four calls at once.
-- A call gets three tries if it times out, loses its connection, or gets a 408, 429, 500, 502, 503 or 504. It gets fewer if the server asks for a long wait, or has kept failing for 10 seconds or more. That goes by the status alone, even if the body has an `error`. A page that comes with a 200, and reports an error or isn't valid JSON, isn't asked for again.
+- A call gets three tries if it times out, loses its connection, or gets a 408, 500, 502, 503 or 504. It gets fewer if the server asks for a long wait, or has kept failing for 10 seconds or more. That goes by the status alone, even if the body has an `error`. A page that comes with a 200, and reports an error or isn't valid JSON, isn't asked for again.
+- A server's two minutes of 429s start at the first one since it answered any call with another status. A try that gets no answer doesn't start them again. They're checked at each 429, once the server's other calls under way have ended, so one that keeps asking for 100 seconds is given up after 200.
+- `Retry-After` may be seconds or a date. If it can't be read, the wait after a 429 is one second. Only the call that was refused waits.
 - Control characters in a server's names are shown as U+FFFD.

@@ -17,8 +17,13 @@ pub type Quirk =
   | adds_to(page: Int, members: Text)  // just this one does, counted from 0 over both servers
   | second_block_pages(body: Text)  // blocks come one to a page, and this replaces each second one
 
-// Both servers together answer this many calls in each period, and any more with a 429.
-pub data RateLimit { calls: Int, period: Duration = 1s, retry_after: Text? = none }
+// Both servers together answer this many calls in each period, and any more with a 429 at once.
+pub data RateLimit {
+  calls: Int,
+  period: Duration = 1s,
+  retry_after: Text? = none,
+  answer_time: Duration = 0s,
+}
 
 // The tracks are "genes" and "repeats", and each link leads from v1 or v3 to v2.
 pub shared data FakeServers {
@@ -107,7 +112,7 @@ fn FakeServers.page(edit self, peer: Str, items: [Text]) -> FakeResponse {
   }
 
   @senders.push(peer)
-  FakeResponse { body }
+  FakeResponse { body, delay_ms: (@rate_limit?.answer_time else 0s).ms() }
 }
 
 pub fn FakeServers.set_quirk(edit self, take quirk: Quirk) { @quirk = quirk }

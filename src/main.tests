@@ -305,6 +305,17 @@ test "a call isn't given up while its server answers others, in whatever order t
   })
 }
 
+test "a 429 that overtakes a good answer doesn't end the two minutes" {
+  Peers.set([link("s0:1-1", "b:1-1"), link("s1:1-1", "b:2-2")], [])
+  with_servers(() => {
+    unlimited = run_command("-e v2 b:1-2 genes@v1")
+
+    // Both of the feature server's calls are refused, and two minutes later just one is.
+    Peers.set_rate_limit(RateLimit { calls: 1, period: 2m, retry_after: "120", answer_time: 5s })
+    expect run_command("-e v2 b:1-2 genes@v1") == unlimited
+  })
+}
+
 test "a server that only sends 429 is given up after two minutes, or at once if it asks for more" {
   (limit, seconds) =
     each((RateLimit { calls: 0 }, 120), (RateLimit { calls: 0, retry_after: "3600" }, 0))

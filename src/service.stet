@@ -2,6 +2,7 @@
 import error
 import json { Json }
 import web
+import ./patience
 
 pub type Service { name: LogLine, api: web.Client }
 
@@ -10,10 +11,8 @@ pub data ServiceError { reason: LogLine }
 
 pub fn ServiceError.new(take reason: LogLine) -> ServiceError { ServiceError { reason } }
 
-// Every call only reads, so one that fails can be made again.
 pub fn Service.new(take name: LogLine, url: Url) -> Service {
-  retry = web.Retry { max_attempts: 3, statuses: [408, 429, 500, 502, 503, 504] }
-  Service { name, api: web.Client { site: web.site(url), timeout: 30s, retry } }
+  Service { name, api: web.Client { site: web.site(url), timeout: 30s } }
 }
 
 data Page<T> { items: List<T>, next: Text? }
@@ -51,7 +50,9 @@ pub fn Service.list<T: Json + Owned + Key>(self, path: Url) -> List<T> {
 }
 
 fn Service.page<T: Json + Owned>(self, path: Url) -> Page<T> {
-  claim if succeeds { web.Client.request never failed }
+  claim if succeeds {
+    last web.Client.send returned :response(response) and response.status == 200
+  }
 
   // A body that ends when its connection does is safe to read, as half of a page isn't valid JSON.
   call = web.Request {
@@ -60,8 +61,13 @@ fn Service.page<T: Json + Owned>(self, path: Url) -> Page<T> {
     allow_close_delimited: true,
   }
 
+  sent = patience.send(@name.unquoted(), copy @api, path, call)
+  if sent.status() == 429 {
+    fail ServiceError("{@name} responded with 429, and the wait would be over {patience.limit}")
+  }
+
   {
-    response = @api.request(path, call)
+    response = sent.require_success(call)
 
     // The other 2xx statuses include "partial content" and "not ready yet".
     if response.status != 200 {

@@ -23,7 +23,7 @@ test "a list is accepted just if each of its pages comes with a 200" {
 }
 
 test "a call gets three tries if the server's trouble may pass" {
-  trouble = web.reply(each(408, 429, 500, 502, 503, 504))
+  trouble = web.reply(each(408, 500, 502, 503, 504))
   answer = web.reply(200, `{"items":[1]}`)
   expect fetch([trouble, trouble, answer]) == [1]
   expect fetch([trouble, trouble, trouble, answer]) is none
@@ -106,6 +106,13 @@ test "a 429 may ask for a wait until a date" {
   refusal = web.reply(429, headers: [("retry-after", "Mon, 01 Mar 2027 09:01:30 GMT")])
   expect fetch([refusal, Reply.last_page.reply(1)]) == [1]
   expect time.format(Clock.now()).starts_with("2027-03-01T09:01:30")
+}
+
+test "a 429's wait is kept to even if its body breaks off" {
+  headers = web.Headers.of([("retry-after", "5")])
+  refusal = web.Response { status: 429, headers, truncated: true, end: :broke_off(:ended_early) }
+  (list, taken) = timed_fetch([:response(refusal), Reply.last_page.reply(1)])
+  expect list == [1] and taken.seconds() == 5
 }
 
 test "a 429 may ask for two minutes, and no more" {
