@@ -56,8 +56,8 @@ def block_finder(path):
     return find
 
 
-def serve(route, find):
-    """Starts a server, and returns its address."""
+def serve(route, find, on_page=lambda items: None):
+    """Starts a server, and returns its address. `on_page` is given the items of each page."""
     find_once = functools.lru_cache(16)(lambda pairs: find(dict(pairs)))
 
     class Handler(http.server.BaseHTTPRequestHandler):
@@ -74,6 +74,7 @@ def serve(route, find):
 
             end = skipped + PAGE_SIZE
             page = {"items": items[skipped:end], "next": str(end) if end < len(items) else None}
+            on_page(page["items"])
             body = json.dumps(page).encode()
             self.send_response(200)
             self.send_header("Content-Type", "application/json")

@@ -124,6 +124,13 @@ def many_tracks(n):
     return chain(10_000), features, ["b:1-100000"] + [f"t{i}@v1" for i in range(n)]
 
 
+def one_long_track_among_many(n):
+    """Only the first track is sent more than the first block."""
+    others = [f"t{i}" for i in range(n // 25)]
+    features = [feature("a", 0, n * 20)] + [feature("a", 0, 5, track=track) for track in others]
+    return chain(n), features, ["b:1-10", "--bed", "genes@v1"] + [f"{track}@v1" for track in others]
+
+
 WORLDS = [
     (crowded_track, 40_000),
     (gene_beside_tied_repeat, 500),
@@ -141,6 +148,7 @@ WORLDS = [
     (many_pieces_as_bed, 10_000),
     (many_scaffolds, 200),
     (many_tracks, 5),
+    (one_long_track_among_many, 12_500),
 ]
 
 

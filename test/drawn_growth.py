@@ -1,0 +1,90 @@
+#!/usr/bin/env python3
+# Apart from ties, time should grow in step with what the servers send and the pieces that result.
+# So this draws large worlds of many shapes, counts those things, and expects each to cost about as
+# much as it does in a plain world. A seed may be given, to draw other worlds.
+import itertools
+import os
+import pathlib
+import random
+import resource
+import runpy
+import subprocess
+import sys
+
+servers = runpy.run_path(pathlib.Path(__file__).resolve().parent.parent / "demo/servers.py")
+
+ALLOWED = 4
+ITEMS_PER_CALL = 50  # A call costs about as much as this many items do.
+SHORTEST = 0.1  # A run that's quicker than this many seconds is mostly noise.
+SIZE = 10  # the length of a short block
+
+
+def block(start, length, target, landing, score):
+    return "v1", "a", start + 1, start + length, "v2", target, landing + 1, landing + length, "+", score
+
+
+def feature(name, start, length):
+    return "a", start, start + length, name, 0, "+", "v1", "genes"
+
+
+def spans(shape, count, length):
+    """The start and length of some stretches that each cover much of the first `length` bases."""
+    step = length // (2 * count + 1)
+    return [{"whole": (0, length),
+             "staggered": (i * step, length // 2),
+             "nested": (i * step, length - 2 * i * step)}[shape] for i in range(count)]
+
+
+def world(n, step, max_gap, rivals, rival_shape, genes, gene_shape):
+    """`n` short blocks that start `step` bases apart fill b, and beat some long rivals."""
+    length = n * step
+    blocks = [block(i * step, SIZE, "b", i * SIZE, 900) for i in range(n)]
+    blocks += [block(start, size, f"x{i}", 0, i) for i, (start, size) in enumerate(spans(rival_shape, rivals, length))]
+    places = [(i * step, SIZE) for i in range(n)] if genes == "short" else spans(gene_shape, genes, length)
+    features = [feature(f"g{i}", *place) for i, place in enumerate(places)]
+    options = [] if max_gap is None else ["--max-gap", str(max_gap)]
+    return blocks, features, [*options, f"b:1-{n * SIZE}", "genes@v1"]
+
+
+def recipes(rng):
+    shapes = ["whole", "staggered", "nested"]
+
+    # The blocks are searched together, or have their features fetched apart, or their rivals too.
+    spacings = [(2 * SIZE, None), (2 * SIZE, 0), (100_000, None)]
+    for (step, max_gap), rivals, genes in itertools.product(spacings, [0, 40], [40, "short"]):
+        yield dict(n=4000, step=step, max_gap=max_gap, rivals=rivals, rival_shape=rng.choice(shapes),
+                   genes=genes, gene_shape=rng.choice(shapes))
+
+
+def cost(blocks, features, arguments):
+    """Returns the program's processor time, and how much was sent to it and printed by it."""
+    for name, rows in ("blocks.tsv", blocks), ("features.bed", features):
+        pathlib.Path(name).write_text("".join("\t".join(map(str, row)) + "\n" for row in rows))
+    sent = []
+
+    def serve(route, find):
+        return servers["serve"](route, find, on_page=lambda items: sent.append(ITEMS_PER_CALL + len(items)))
+
+    addresses = {"FEATURES_URL": serve("/features", servers["feature_finder"]("features.bed")),
+                 "BLOCKS_URL": serve("/blocks", servers["block_finder"]("blocks.tsv"))}
+    before = resource.getrusage(resource.RUSAGE_CHILDREN).ru_utime
+    run = subprocess.run([os.environ["PROGRAM"], "--edition", "v2", "--bed", *arguments],
+                         env={**os.environ, **addresses}, check=True, capture_output=True)
+    return resource.getrusage(resource.RUSAGE_CHILDREN).ru_utime - before, sum(sent) + run.stdout.count(b"\n")
+
+
+def main():
+    seconds, work = cost(*world(50_000, 2 * SIZE, None, 0, "whole", "short", "whole"))
+    plain_rate = seconds / work
+    rng = random.Random(sys.argv[1] if sys.argv[1:] else 1)
+    too_costly = []
+    for recipe in recipes(rng):
+        seconds, work = cost(*world(**recipe))
+        ratio = seconds / max(work * plain_rate, SHORTEST)
+        print(f"{ratio:.1f} times the plain cost ({seconds:.1f} s): {recipe}")
+        if ratio > ALLOWED:
+            too_costly.append(recipe)
+    assert not too_costly, f"{len(too_costly)} worlds cost too much"
+
+
+main()
