@@ -49,9 +49,21 @@ pub fn Answers.find_omission<T: Key + Copy>(
   }
 
   sent = @items.map(items => Set.of(items))
-  for items in known {
-    for item in items {
+  var checked = Set<T>()
+  for i, items in known {
+    invariant every done in checked { @has_everywhere(done, place(done)) }
+    invariant every earlier in known[..i] {
+      every done in earlier { @has_everywhere(done, place(done)) }
+    }
+
+    for j, item in items {
+      invariant every done in checked { @has_everywhere(done, place(done)) }
+      invariant every done in items[..j] { @has_everywhere(done, place(done)) }
+
       (first, end) = search.overlapping(@regions, place(item))
+
+      // An item that spans many regions is known once for each, and only needs checking once.
+      if end - first > 1 and not checked.add(item) { continue }
       for at in first..end {
         if not sent[at].has(item) { return Omission { item, region: @regions[at] } }
       }
