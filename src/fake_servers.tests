@@ -25,7 +25,8 @@ pub data RateLimit {
   answer_time: Duration = 0s,
 }
 
-// The tracks are "genes" and "repeats", and each link leads from v1 or v3 to v2.
+// The tracks are "genes", "repeats" and any whose name begins with "empty". Each link leads from v1
+// or v3 to v2.
 pub shared data FakeServers {
   genes: List<Gene> = [],
   links: List<Link> = [],
@@ -145,6 +146,7 @@ fn Place.meets(self, sequence: Str, first: Int, last: Int) -> Bool {
 }
 
 fn features(genes: [Gene], query: Map<Text, Text>) -> List<Text>? {
+  if query["track"].starts_with("empty") { return some([]) }
   if query["track"] is not "genes" | "repeats" { return none }
   found = genes.filter(each => {
     each.track == query["track"]

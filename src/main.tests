@@ -781,6 +781,20 @@ test "a rival that's sent for one track and not for another is an error" {
   )
 }
 
+test "a rival that one track lacks is noticed among many tracks, wherever it comes" {
+  genes = [gene("v1", "g", "a:1-50"), Gene { ..gene("v1", "r", "a:1-45"), track: "repeats" }]
+  Peers.set([link("a:1-10", "c:1-10"), link("a:41-50", "d:1-10")], genes)
+  var sources = List.filled_by(40, i => "empty{i}@v{1 + i % 2 * 2}")
+  sources.insert(each(0, 40), "genes@v1")
+  sources.insert(each(0, 15, 21, 41), "repeats@v1")
+  expect_refusal(
+    "c:1-20 {sources.join(" ")}",
+    Lapse { asking: [("side", "from"), ("end", "45")], items: [1] },
+    "the block server sent the block from a:41-50 to d:1-10, but not for a:1-45",
+    "repeats@v1",
+  )
+}
+
 test "a feature that's sent for one of its regions and not for another is an error" {
   Peers.set([link("a:1-10", "c:1-10"), link("a:91-100", "c:11-20")], [gene("v1", "g", "a:1-100")])
   expect_refusal(

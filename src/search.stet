@@ -177,6 +177,16 @@ pub fn overlapping(regions: [Region], place: Region) -> (Int, Int) {
   )
 }
 
+// Whether any of the regions overlaps `place`. They must be in order and apart.
+pub fn meets(regions: [Region], place: Region) -> Bool {
+  claim if are_apart(regions, 0) {
+    result == any region in regions { region.overlaps(place) }
+  }
+
+  (first, end) = overlapping(regions, place)
+  first < end
+}
+
 fn is_before(a: Region, b: Region) -> Bool {
   a.sequence < b.sequence or (a.sequence == b.sequence and a.span.end <= b.span.start)
 }

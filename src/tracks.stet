@@ -213,14 +213,67 @@ fn compare_edition(tracks: [Track], edition: Str) {
     if track.source.edition == edition { lacks_nothing(track, tracks) }
   }
 
-  known = [blocks_of(tracks, edition)]
+  check_tracks(tracks, edition, blocks_of(tracks, edition))
+}
+
+// It's quicker to check this many tracks against every block than to sort out which they need.
+const few_tracks = 16
+
+// Fails if one of the edition's tracks lacks a known block that belongs in one of its answers. Each
+// half of the tracks gets only the blocks that it asked about, since one track may have been sent
+// far more than the rest.
+fn check_tracks(tracks: [Track], edition: Str, take known: List<Block>) {
+  claim succeeds == every track in tracks {
+    every block in known { track.keeps(block, edition) }
+  }
+
+  if tracks.size > few_tracks {
+    (left, right) = (tracks[..tracks.size / 2], tracks[tracks.size / 2..])
+    check_tracks(left, edition, asked_about(left, edition, known))
+    check_tracks(right, edition, asked_about(right, edition, known))
+    return
+  }
+
+  all_known = [known]
   for track in tracks {
     if track.source.edition == edition and track.conversion is some(conversion) {
-      conversion.check_against(known) catch ServiceError(error) {
+      conversion.check_against(all_known) catch ServiceError(error) {
         fail Contradiction { source: track.source, error }
       }
     }
   }
+}
+
+spec fn Track.keeps(self, block: Block, edition: Str) -> Bool {
+  if @source.edition == edition and @conversion is some(conversion) {
+    conversion.has_everywhere(block)
+  }
+}
+
+// Returns the blocks that belong in some answer for one of the edition's tracks.
+fn asked_about(tracks: [Track], edition: Str, blocks: [Block]) -> List<Block> {
+  claim every block in result { blocks.has(block) }
+  claim every block in blocks {
+    result.has(block) or every track in tracks { track.keeps(block, edition) }
+  }
+
+  var targets = List<Region>(), sources = List<Region>()
+  for at, track in tracks {
+    invariant every done in tracks[..at] {
+      if done.source.edition == edition and done.conversion is some(conversion) {
+        (every region in conversion.into_view.regions { targets.has(region) })
+          and every region in conversion.from_old.regions { sources.has(region) }
+      }
+    }
+
+    if track.source.edition == edition and track.conversion is some(conversion) {
+      targets.extend(conversion.into_view.regions)
+      sources.extend(conversion.from_old.regions)
+    }
+  }
+
+  (into, from) = (search.merge(targets, 0), search.merge(sources, 0))
+  blocks.filter(block => search.meets(into, block.target) or search.meets(from, block.source))
 }
 
 // Each block that was sent for a track of its edition is in all of its answers that it belongs in.
