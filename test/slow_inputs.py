@@ -50,5 +50,20 @@ def long_blocks_across_many_regions():
     assert "genes@v1 has no features here" in result.stderr
 
 
+def feature_on_many_worse_blocks():
+    blocks = [block("a", 10 * i + 1, 10 * i + 10, "b", 11 * i + 1) for i in range(16_000)]
+    blocks += [block("a", 1, 160_000, f"x{i}", 1, score=5) for i in range(16_000)]
+    lines = bed_lines(run(blocks, [feature("G", "a", 1, 160_000)], "--bed b:1-176000", seconds=5))
+    assert lines == [f"b {11 * i} {11 * i + 10} G[{i + 1}/16000] 0 +" for i in range(16_000)]
+
+
+def feature_on_many_blocks_that_agree():
+    blocks = [block("a", i, i + 15_999, "b", i) for i in range(1, 16_001)]
+    result = run(blocks, [feature("G", "a", 1, 32_000)], "--bed b:1-32000", seconds=5)
+    assert bed_lines(result) == ["b 0 31999 G[1/2] 0 +"] and "+ 1 unmapped;" in result.stderr
+
+
 long_features_across_many_regions()
 long_blocks_across_many_regions()
+feature_on_many_worse_blocks()
+feature_on_many_blocks_that_agree()
