@@ -35,11 +35,18 @@ def spans(shape, count, length):
              "nested": (i * step, length - 2 * i * step)}[shape] for i in range(count)]
 
 
-def world(n, step, max_gap, rivals, rival_shape, genes, gene_shape):
-    """`n` short blocks that start `step` bases apart fill b, and beat some long rivals."""
+def rival(kind, i, start, length):
+    """A worse block. Where no short one covers them, "level" rivals tie and the others don't."""
+    return {"ranked": block(start, length, f"x{i}", 0, -i),
+            "level": block(start, length, f"x{i}", 0, 5),
+            "agreeing": block(start, length, "x", start, 5)}[kind]
+
+
+def world(n, step, max_gap, rivals, rival_shape, genes, gene_shape, rival_kind="ranked", hole=None):
+    """`n` short blocks that start `step` bases apart fill b, apart from a hole, and beat long rivals."""
     length = n * step
-    blocks = [block(i * step, SIZE, "b", i * SIZE, 900) for i in range(n)]
-    blocks += [block(start, size, f"x{i}", 0, i) for i, (start, size) in enumerate(spans(rival_shape, rivals, length))]
+    blocks = [block(i * step, SIZE, "b", i * SIZE, 900) for i in range(n) if i != hole]
+    blocks += [rival(rival_kind, i, *span) for i, span in enumerate(spans(rival_shape, rivals, length))]
     places = [(i * step, SIZE) for i in range(n)] if genes == "short" else spans(gene_shape, genes, length)
     features = [feature(f"g{i}", *place) for i, place in enumerate(places)]
     options = [] if max_gap is None else ["--max-gap", str(max_gap)]
@@ -52,8 +59,15 @@ def recipes(rng):
     # The blocks are searched together, or have their features fetched apart, or their rivals too.
     spacings = [(2 * SIZE, None), (2 * SIZE, 0), (100_000, None)]
     for (step, max_gap), rivals, genes in itertools.product(spacings, [0, 40], [40, "short"]):
-        yield dict(n=4000, step=step, max_gap=max_gap, rivals=rivals, rival_shape=rng.choice(shapes),
+        yield dict(n=3000, step=step, max_gap=max_gap, rivals=rivals, rival_shape=rng.choice(shapes),
                    genes=genes, gene_shape=rng.choice(shapes))
+
+    # There are as many rivals as short blocks, and they're tied under a gene in the hole at most.
+    layouts = [(SIZE, 1), (2 * SIZE, "short"), (2 * SIZE, 1)]
+    for (step, genes), kind in itertools.product(layouts, ["ranked", "level", "agreeing"]):
+        if (step, genes, kind) != (2 * SIZE, 1, "level"):
+            yield dict(n=12_000, step=step, max_gap=None, rivals=12_000, rival_shape=rng.choice(shapes),
+                       genes=genes, gene_shape="whole", rival_kind=kind, hole=rng.randrange(12_000))
 
 
 def cost(blocks, features, arguments):
