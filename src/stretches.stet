@@ -59,7 +59,7 @@ pub fn settle(sequence: Sequence, span: Span, blocks: [Block], wanted: [Region])
   (first, end) = search.overlapping(wanted, Region { sequence, span })
   if first >= end { return [Stretch { span, moves: Set() }] }
 
-  nearby = contenders(sequence, span, blocks)
+  nearby = still_in_play(sequence, span, blocks, wanted)
   if nearby.all(block => block.source.span.contains(span)) {
     whole = Stretch { span, moves: Set.of(nearby.map(block => block.move())) }
     proof only_contenders_matter(whole, blocks, nearby, sequence, span, wanted)
@@ -79,6 +79,105 @@ pub fn settle(sequence: Sequence, span: Span, blocks: [Block], wanted: [Region])
 
   proof seam_can_close(left[left.size - 1], right[0], blocks, sequence, wanted)
   join(left, right)
+}
+
+// Returns the contenders that have a say in the span's wanted bases, in the same order. Those that
+// cover all of it are carried into both halves, so several may only stay if they tie somewhere.
+fn still_in_play(sequence: Sequence, span: Span, blocks: [Block], wanted: [Region]) -> List<Block> {
+  proved require search.are_apart(wanted, 0)
+  claim stand_in(result, blocks, sequence, span, wanted)
+  claim every block in result {
+    block.source.sequence == sequence and not is_beaten(block, result, sequence, span)
+  }
+
+  nearby = contenders(sequence, span, blocks)
+  covering = nearby.count(block => block.source.span.contains(span))
+
+  // If just one block ends inside the span, there are too few halves left to be worth the trouble.
+  if covering <= 1 or nearby.size - covering <= 1 { return nearby }
+
+  // The contenders that cover the span all have the lowest score.
+  lowest = nearby.map(block => block.score).min() else panic("there are several")
+  better = nearby.filter(block => block.score > lowest)
+  if cover_wanted(better, Region { sequence, span }, wanted) {
+    better
+  } else {
+    without_echoes(nearby, span)
+  }
+}
+
+// Whether each wanted base of the region is in one of the blocks.
+fn cover_wanted(blocks: [Block], region: Region, wanted: [Region]) -> Bool {
+  proved require search.are_apart(wanted, 0)
+  claim if result {
+    every base in region.span.start..region.span.end {
+      if search.holds(wanted, region.sequence, base) {
+        any block in blocks { covers(block, region.sequence, base) }
+      }
+    }
+  }
+
+  covered = search.merge(blocks.map(block => block.source), 0)
+  (first, end) = search.overlapping(wanted, region)
+  for at in first..end {
+    span = wanted[at].intersection(region) else panic("they overlap")
+    part = Region { ..region, span }
+    (home, _) = search.overlapping(covered, part)
+    if not (covered.get(home) is some(whole) and whole.contains(part)) { return false }
+  }
+
+  true
+}
+
+// Leaves out each block that covers the span, if an earlier one does so with its move and score.
+fn without_echoes(take blocks: List<Block>, span: Span) -> List<Block> {
+  claim every block in result { (old blocks).has(block) }
+  claim every block in old blocks {
+    result.has(block)
+      or (block.source.span.contains(span) and has_vote(result, span, block.move(), block.score))
+  }
+
+  var kept = List<Block>(), votes = Set<(Move, Int)>()
+  for at, block in take blocks {
+    invariant every (move, score) in votes { has_vote(kept, span, move, score) }
+    invariant every done in (old blocks)[..at] {
+      kept.has(done) or (done.source.span.contains(span) and votes.has((done.move(), done.score)))
+    }
+
+    if not block.source.span.contains(span) or votes.add((block.move(), block.score)) {
+      kept.push(block)
+    }
+  }
+
+  kept
+}
+
+spec fn has_vote(blocks: [Block], span: Span, move: Move, score: Int) -> Bool {
+  any block in blocks {
+    block.source.span.contains(span) and block.move() == move and block.score == score
+  }
+}
+
+// `nearby` is some of the blocks. Where another covers a wanted base of the span, one of these
+// beats it, or is as good and agrees with it.
+spec fn stand_in(
+  nearby: [Block],
+  blocks: [Block],
+  sequence: Str,
+  span: Span,
+  wanted: [Region],
+) -> Bool {
+  (every block in nearby { blocks.has(block) }) and every base in span.start..span.end {
+    every block in blocks {
+      if search.holds(wanted, sequence, base) and covers(block, sequence, base) {
+        any other in nearby {
+          covers(other, sequence, base)
+            and (other.score > block.score
+              or (other.score == block.score and other.move() == block.move()))
+        }
+      }
+    }
+  }
 }
 
 // Returns the blocks that reach into the span, apart from those that lose to one that covers all of
@@ -147,7 +246,7 @@ proof fn only_contenders_matter(
   wanted: [Region],
 ) {
   require span.contains(stretch.span), is_settled(stretch, nearby, sequence, wanted)
-  require are_contenders(nearby, blocks, sequence, span)
+  require stand_in(nearby, blocks, sequence, span, wanted)
   claim is_settled(stretch, blocks, sequence, wanted)
 }
 
