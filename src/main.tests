@@ -110,6 +110,17 @@ test "a server's names can't send commands to the terminal or forge a line" {
   })
 }
 
+test "a sequence whose name has a direction mark isn't listed as the one without it" {
+  mark = each("\u{200e}", "\u{200f}", "\u{61c}")
+  Peers.set([link("a:1-30", "c{mark}:1-30"), link("a:31-100", "c:81-150")], [bed_gene()])
+  with_servers(() => {
+    expect rows_in(run_command("--edition v2 c:1-100 genes@v1").stdout) == [
+      "1/2 a:11-30 20 to c\u{fffd}:11-30 (+), outside the figure",
+      "2/2 a:31-70 40 to c:81-120 (+)",
+    ]
+  })
+}
+
 // ## Failures
 
 test "a wrong command line or setting exits with 2, and asks the servers nothing" {
