@@ -18,6 +18,8 @@ None.
 12. A BED line has exactly the stretch and the direction that its piece has without `--bed`.
 13. Whatever a server calls a feature, its BED line has exactly six fields.
 14. A server that only makes me wait gives the same output as one that doesn't.
+15. Apart from ties, time grows in step with what the servers send and the pieces that result.
+16. A name is printed the same way wherever it appears.
 
 ## Other rules that a user would notice
 - The servers speak the program's own protocol, which README.md gives. A token under any name but `next` isn't seen.
@@ -47,4 +49,4 @@ None.
 - A call gets three tries if it times out, loses its connection, or gets a 408, 500, 502, 503 or 504. It gets fewer if the server asks for a long wait, or has kept failing for 10 seconds or more. That goes by the status alone, even if the body has an `error`. A page that comes with a 200, and reports an error or isn't valid JSON, isn't asked for again.
 - A server's two minutes of 429s start at the first one since it answered any call with another status. A try that gets no answer doesn't start them again. They're checked at each 429, once the server's other calls under way have ended, so one that keeps asking for 100 seconds is given up after 200.
 - `Retry-After` may be seconds or a date. If it can't be read, the wait after a 429 is one second. Only the call that was refused waits.
-- Control characters in a server's names are shown as U+FFFD.
+- Control characters and direction marks in a name are shown as U+FFFD, even in an error. An error puts a name in quotes unless it's a plain word, and there it escapes `"` and `\` and stops at 1,000 bytes.

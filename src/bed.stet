@@ -1,10 +1,9 @@
 // Writes a track's mapped pieces as BED, for a genome browser.
-import printf
 import ./blocks { Landing }
 import ./carried { Carried }
 import ./chains { Chain, chains_of }
 import ./figure
-import ./genome { Position, Strand }
+import ./genome { Position, Strand, shown }
 import ./tracks { Track }
 
 // A line's fields as they're printed, in the order that lines are sorted by. BED counts from zero
@@ -37,7 +36,7 @@ pub fn lines(track: Track, max_join: Position) -> List<Text> {
     }
   }
 
-  comment = printf.replace_control_chars("# {track.source}")
+  comment = shown("# {track.source}")
   var rows = track.features.flat_map(carried => rows_of(carried, max_join))
   rows.sort()
   [comment] + rows.map(row => row.line())
@@ -56,7 +55,7 @@ fn rows_of(carried: Carried, max_join: Position) -> List<Row> {
     landing = chain.landing() else continue
     label = figure.label_of(carried.feature.id, chains, index)
     rows.push(Row {
-      sequence: printf.replace_control_chars(landing.region.sequence),
+      sequence: shown(landing.region.sequence),
       start: landing.region.span.start,
       end: landing.region.span.end,
       label: if label.is_empty() { "." } else { label },
@@ -83,8 +82,8 @@ spec fn Row.shows(self, landing: Landing, strand: Strand) -> Bool {
     and @direction == landing.strand(strand).sign
 }
 
-spec fn is_shown_as(name: Str, shown: Str) -> Bool {
-  shown.chars.remaining()
+spec fn is_shown_as(name: Str, text: Str) -> Bool {
+  text.chars.remaining()
     == name.chars.remaining().map(c => if c.is_unsafe_to_print() { '\u{fffd}' } else { c })
 }
 

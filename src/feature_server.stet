@@ -1,6 +1,6 @@
 // The server of gene features. It counts from zero and leaves out a span's end, as BED does.
 import json { Json }
-import ./genome { Feature, Region, Sequence, Span, Strand }
+import ./genome { Feature, Region, Sequence, Span, Strand, shown }
 import ./service { Service, ServiceError }
 
 pub data FeatureServer { service: Service }
@@ -24,12 +24,12 @@ fn Record.feature(self, asked: Region) -> Feature {
   }
 
   span = Span.from_zero(@start, @end)
-    else fail ServiceError("the feature {@id} can't run from {@start} to {@end}")
+    else fail ServiceError("the feature {shown(@id)} can't run from {@start} to {@end}")
   strand = Strand.from_sign(@strand)
-    else fail ServiceError("the strand of the feature {@id} isn't +, - or .")
+    else fail ServiceError("the strand of the feature {shown(@id)} isn't +, - or .")
   region = Region { sequence: @sequence, span }
   if not region.overlaps(asked) {
-    fail ServiceError("the feature {@id} is outside the region that was asked for")
+    fail ServiceError("the feature {shown(@id)} is outside the region that was asked for")
   }
 
   Feature { id: @id, region, strand }

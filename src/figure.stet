@@ -1,10 +1,9 @@
 // Draws the tracks as text, one above another, on the same scale.
-import printf
 import unicode
 import ./atlas { Piece }
 import ./blocks { Landing }
 import ./chains { Chain, chains_of }
-import ./genome { Position, Region, Span, Strand }
+import ./genome { Position, Region, Span, Strand, shown }
 import ./scale { Scale, Width }
 import ./tracks { Track, View }
 
@@ -162,7 +161,7 @@ fn bars_of(track: Track, view: Region, scale: Scale, max_join: Position) -> List
 
 // What one of a feature's chains is called, as in G, G* or G[1/2].
 pub fn label_of(name: Str, chains: [Chain], index: Int) -> Text {
-  var label = printf.replace_control_chars(name)
+  var label = shown(name)
   if chains[index].is_joined() { label.add("*") }
   if chains.size > 1 { label.add("[{index + 1}/{chains.size}]") }
   label

@@ -1,6 +1,7 @@
 // Places in a genome. Inside the program, bases are counted from zero and a span leaves out its
 // end. People and the block server count from one and include the end, and only this module
 // converts between the two.
+import printf
 
 // The largest whole number that every JSON library reads exactly.
 pub const max_position = (1 << 53) - 1
@@ -43,6 +44,10 @@ pub fn Span.intersection(self, other: Span) -> Span? {
   Span.from_zero(max(@start, other.start), min(@end, other.end))
 }
 
+// How any name is printed. Do this before a table or a log line gets the name, as each has its own
+// way with control characters, and a table leaves some out.
+pub fn shown(name: Str) -> Text { printf.replace_control_chars(name) }
+
 // The name of a chromosome or a scaffold.
 pub type Sequence = Text where not it.is_empty(), "has no name"
 
@@ -74,7 +79,7 @@ pub proof fn overlapping_is_sharing_a_base(a: Region, b: Region) {
 // A region is written as in a genome browser: chr1:1,001-2,000, counted from one.
 pub Region is Shown {
   fn text(self) -> Text {
-    "{@sequence}:{@span.first().with_commas()}-{@span.last().with_commas()}"
+    "{shown(@sequence)}:{@span.first().with_commas()}-{@span.last().with_commas()}"
   }
 }
 

@@ -112,9 +112,8 @@ fn main() -> u8 {
 fn warn_of_empty(tracks: [Track]) {
   empty = tracks.filter_map(track => if track.features.is_empty() { track.source } else { none })
   for source in Set.of(empty) {
-    name = printf.replace_control_chars("{source}")
     io.print_error(
-      "twomaps: warning: {name} has no features here; check that track and sequence names match exactly"
+      "twomaps: warning: {source} has no features here; check that track and sequence names match exactly"
     )
   }
 }
@@ -125,9 +124,8 @@ fn note_unmapped(tracks: [Track]) {
   for track in tracks {
     if not seen.add(track.source) { continue }
     totals = report.balance_if_unmapped(track.features) else continue
-    name = printf.replace_control_chars("{track.source}")
     io.print_error(
-      "twomaps: note: {name} has {totals}; run without --bed to list the unmapped ones"
+      "twomaps: note: {track.source} has {totals}; run without --bed to list the unmapped ones"
     )
   }
 }

@@ -7,7 +7,7 @@ import ./block_server {
 import ./blocks { Block, Landing }
 import ./carried { Carried, are_block_answers, carry_all, group }
 import ./feature_server { FeatureServer, feature_server_has, is_feature_answer }
-import ./genome { Feature, Position, Region }
+import ./genome { Feature, Position, Region, shown }
 import ./search
 import ./service { ServiceError }
 
@@ -18,7 +18,7 @@ pub data View { edition: Text, region: Region }
 pub data Source { track: Text, edition: Text }
 
 pub Source is Shown {
-  fn text(self) -> Text { "{@track}@{@edition}" }
+  fn text(self) -> Text { shown("{@track}@{@edition}") }
 }
 
 pub Source is FromText {
@@ -384,7 +384,7 @@ fn Servers.features_in(self, source: Source, take regions: List<Region>) -> List
 
   if answers.find_omission(answers.items, feature => feature.region) is some(omission) {
     fail ServiceError(
-      "the feature server sent the feature {omission.item.id}, but not for {omission.region}"
+      "the feature server sent the feature {shown(omission.item.id)}, but not for {omission.region}"
     )
   }
 
