@@ -1,4 +1,6 @@
 # Reviews
+Of the bugs below, only the second review's bug 2 is still open. Of the questions for the owner, the
+rate limit and how `--bed` reports unmapped bases are settled, as README.md says.
 
 ## 2027-01-09, of eff9070
 I found no misplaced base, wrong direction, quiet tie or panic. There are two bugs of speed, which
