@@ -50,11 +50,8 @@ pub fn Answers.find_omission<T: Key + Copy>(
 
   sent = @items.map(items => Set.of(items))
   var checked = Set<T>()
-  for i, items in known {
+  for items in known {
     invariant every done in checked { @has_everywhere(done, place(done)) }
-    invariant every earlier in known[..i] {
-      every done in earlier { @has_everywhere(done, place(done)) }
-    }
 
     for j, item in items {
       invariant every done in checked { @has_everywhere(done, place(done)) }
