@@ -26,10 +26,11 @@ pub data RateLimit {
 }
 
 // The tracks are "genes", "repeats" and any whose name begins with "empty". Each link leads from v1
-// or v3 to v2.
+// or v3 to `new_edition`.
 pub shared data FakeServers {
   genes: List<Gene> = [],
   links: List<Link> = [],
+  new_edition: Text = "v2",
   lapse: Lapse? = none,
   quirk: Quirk? = none,
   rate_limit: RateLimit? = none,
@@ -64,7 +65,7 @@ pub FakeServers is Peers {
     @questions.push("{request.query}")
     found = match (request.peer, request.route) {
       ("features", ["GET", "features"]) => features(@genes, request.query)
-      ("blocks", ["GET", "blocks"]) => blocks(@links, request.query)
+      ("blocks", ["GET", "blocks"]) => blocks(@links, @new_edition, request.query)
       else => none
     }
 
@@ -165,8 +166,8 @@ fn features(genes: [Gene], query: Map<Text, Text>) -> List<Text>? {
   })
 }
 
-fn blocks(links: [Link], query: Map<Text, Text>) -> List<Text>? {
-  if (query["from"] is not "v1" | "v3") or query["to"] != "v2" { return none }
+fn blocks(links: [Link], new_edition: Str, query: Map<Text, Text>) -> List<Text>? {
+  if (query["from"] is not "v1" | "v3") or query["to"] != new_edition { return none }
   found = links.filter(each => {
     side = if query["side"] == "from" { each.from } else { each.to }
     each.edition == query["from"]

@@ -103,6 +103,27 @@ test "by default, a gap is searched if it's no longer than the figure" {
   })
 }
 
+test "a tie's destinations come in the server's order" {
+  targets: List<Text> = each(["c", "d", "b"], ["b", "d", "c"])
+  Peers.set(targets.map(to => link("a:1-100", "{to}:1-100", score: 900)), [bed_gene()])
+  with_servers(() => {
+    output = run_command("--edition v2 c:1-100 genes@v1").stdout
+    (_, some(rest)) = output.cut_text("3 equally good destinations\n") else panic("there's no tie")
+    expect rest.lines().map(line => Text(line.trim().cut(' ').0)) == targets.map(to => "{to}:11-70")
+  })
+}
+
+test "a direction mark in the figure's edition is replaced in the title" {
+  edition = "v\u{200e}2"
+  Peers.set([link("a:1-100", "c:1-100", score: 900)], [bed_gene()])
+  Peers.new_edition = edition
+  with_servers(() => {
+    run = run_command("--edition {edition} c:1-100 genes@v1")
+    expect run.exit_code == 0
+    expect run.stdout.lines()[0] == "c:1-100 in v\u{fffd}2, 2 bases to a column"
+  })
+}
+
 test "a server's names can't send commands to the terminal or forge a line" {
   Peers.set([link("a\n:1-10", "b:1-10")], [gene("v1", "\u{1b}[2J\n", "a\n:6-15")])
   with_servers(() => {
@@ -223,6 +244,9 @@ test "a wrong argument is named" {
     ("--edition v2 --bed=true chr1:1-100 genes@v1", "--bed"),
     ("--edition v2 --max-gap -1 b:1-1000 genes@v1", "--max-gap"),
     ("--edition v2 --max-gap 1.5 b:1-1000 genes@v1", "--max-gap"),
+    ("--edition v2 --max-gap 9007199254740992 b:1-100 genes@v1", "--max-gap"),
+    ("--edition v2 b:100-1 genes@v1", "REGION"),
+    ("--edition '' b:1-100 genes@v1", "--edition"),
   )
   with_servers(() => {
     run = run_command(arguments)
@@ -230,34 +254,39 @@ test "a wrong argument is named" {
   })
 }
 
-test "--join takes any position, so it's a missing setting that's named" {
+test "with a command line that's right, it's a missing setting that's named" {
+  arguments = each(
+    "--edition v2 --join 0 chr1:1-100 genes@v1",
+    "--edition v2 --join 9007199254740991 chr1:1-100 genes@v1",
+    "--edition v2 --bed chr1:1-100 genes@v1",
+    "--edition v2 --join 20 chr1:1-100 genes@v1 --bed",
+    "--edition v2 --bed --max-gap 0 b:1-3960000 genes@v1",
+    "--edition v2 c\u{200e}:1-100 genes@v1",
+    "-e v2 -w 10000 chr1:1,001-9,007,199,254,740,991 a@b@v1",
+  )
   scenarios.run(main, autostart: false, () => {
-    run = run_command("--edition v2 --join {each(0, 9007199254740991)} chr1:1-100 genes@v1")
+    run = run_command(arguments)
     expect run.exit_code == 2 and run.stdout == "" and run.stderr.contains("FEATURES_URL")
   })
 }
 
-test "--bed takes no value, so it's a missing setting that's named" {
-  scenarios.run(main, autostart: false, () => {
-    run = run_command(
-      each(
-        "--edition v2 --bed chr1:1-100 genes@v1",
-        "--edition v2 --join 20 chr1:1-100 genes@v1 --bed",
-      )
-    )
-    expect run.exit_code == 2 and run.stdout == "" and run.stderr.contains("FEATURES_URL")
-  })
-}
+test "--help needs no servers" {
+  stdout = """
+    usage: twomaps [options] REGION TRACK@EDITION...
+    Draws gene tracks from different editions of a genome in one figure. REGION is counted from 1,
+    as in chr1:1001-2000. FEATURES_URL and BLOCKS_URL say where the two servers are.
+      REGION              what to draw
+      TRACK@EDITION       a track, and the edition that it was recorded against
+      -e, --edition NAME  the edition that REGION and the figure are in (required)
+      -w, --width N       the most columns to spread the region over (1 to 10000) (80 by default)
+      --max-gap N         the longest gap between blocks to search, by default REGION's length (0 to 9007199254740991)
+      --join N            draw a feature whole across insertions and deletions of up to N bases (0 to 9007199254740991) (0 by default)
+      --bed               print the mapped pieces as BED, counted from 0, in place of the figure
+      -h, --help
 
-test "--max-gap may be 0, and a name may have any character, so it's a missing setting that's named" {
+    """
   scenarios.run(main, autostart: false, () => {
-    run = run_command(
-      each(
-        "--edition v2 --bed --max-gap 0 b:1-3960000 genes@v1",
-        "--edition v2 c\u{200e}:1-100 genes@v1",
-      )
-    )
-    expect run.exit_code == 2 and run.stdout == "" and run.stderr.contains("FEATURES_URL")
+    expect run_command("--help") == CommandResult { stdout }
   })
 }
 
@@ -586,6 +615,16 @@ test "pieces join across the figure's edge" {
   expect bars_in(output) == ["G* [       >>.~]"]
   expect rows_in(output)
     == ["1/1 a:11-70 60 to c:71-150 (+), joined: 60 - 0 lost + 20 gained = 80", "gained c:91-110"]
+}
+
+test "a joined piece's label moves left at the right edge" {
+  name = "A_long_gene_name_here_that_is_long"
+  links = [link("a:1-30", "c:61-90", score: 900), link("a:31-100", "c:111-180", score: 900)]
+  Peers.set(links, [bed_gene(name)])
+  with_servers(() => {
+    output = run_command("--edition v2 --join 20 c:1-100 genes@v1").stdout
+    expect output.contains("\n{" ".repeat(37)}>>>>>>>>>>.....~\n{" ".repeat(17)}{name}*\n")
+  })
 }
 
 test "unmapped bases at an end aren't part of a joined piece" {
