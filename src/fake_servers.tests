@@ -1,7 +1,7 @@
 // Both servers, as they behave on a good day unless a test gives them a lapse. They're written from
 // the protocol, keep their data counted from one, and call nothing of the program's.
 import json
-import server/scenarios { FakeResponse, PeerRequest, Peers }
+import server/scenarios { FakeResponse, PeerRequest, Peers, peer_address }
 
 pub data Place { sequence: Text, first: Int, last: Int }
 pub data Gene { track: Text = "genes", edition: Text, id: Text, place: Place, strand: Text }
@@ -124,6 +124,15 @@ pub fn FakeServers.set_rate_limit(edit self, take limit: RateLimit) { @rate_limi
 pub fn FakeServers.set(edit self, take links: List<Link>, take genes: List<Gene>) {
   @links = links
   @genes = genes
+}
+
+// Plays a scene in which `run_command` runs this program, with settings that lead to the fakes.
+pub fn run_beside_servers(program: concurrent fn() -> u8, scene: fn()) {
+  variables: [Str] = [
+    "FEATURES_URL={peer_address("features")}",
+    "BLOCKS_URL={peer_address("blocks")}",
+  ]
+  scenarios.run(program, autostart: false, settings: variables, scene)
 }
 
 pub fn gene(edition: Str, id: Str, at: Str, strand: Str = "+") -> Gene {

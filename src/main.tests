@@ -2,21 +2,23 @@
 import shlex
 import sim
 import server/scenarios {
-  Behavior, CommandResult, Peers, checkpoint, peer_address, run_command, set_peer,
-  set_peer_behavior,
+  Behavior, CommandResult, Peers, checkpoint, run_command, set_peer, set_peer_behavior,
 }
-import ./fake_servers { FakeServers, Gene, Lapse, Link, RateLimit, gene, link }
+import ./fake_servers { FakeServers, Gene, Lapse, Link, RateLimit, gene, link, run_beside_servers }
 import ./model { World, read_drawings, read_list, read_words }
 
 with scenarios
 with Peers = FakeServers {}
 
-fn with_servers(scene: fn()) {
-  variables: [Str] = [
-    "FEATURES_URL={peer_address("features")}",
-    "BLOCKS_URL={peer_address("blocks")}",
-  ]
-  scenarios.run(main, autostart: false, settings: variables, scene)
+// For a test that has several runs, or that acts on the servers around one.
+fn with_servers(scene: fn()) { run_beside_servers(main, scene) }
+
+// Stocks the servers, and runs the command once.
+fn run_with(links: List<Link>, genes: List<Gene>, arguments: Str) -> CommandResult {
+  Peers.set(links, genes)
+  var run = CommandResult {}
+  with_servers(() => run = run_command(arguments))
+  run
 }
 
 // ## One figure with a bit of everything
@@ -97,50 +99,39 @@ test "--max-gap decides whether a dropped gene is looked for" {
 test "by default, a gap is searched if it's no longer than the figure" {
   gap = each(20, 21)
   links = [link("a:1-10", "b:1-10"), link("a:{11 + gap}-{20 + gap}", "b:11-20")]
-  Peers.set(links, [gene("v1", "dropped", "a:15-16")])
-  with_servers(() => {
-    expect run_command("-e v2 b:1-20 genes@v1").stdout.contains("dropped") == (gap == 20)
-  })
+  run = run_with(links, [gene("v1", "dropped", "a:15-16")], "-e v2 b:1-20 genes@v1")
+  expect run.stdout.contains("dropped") == (gap == 20)
 }
 
 test "a tie's destinations come in the server's order" {
   targets: List<Text> = each(["c", "d", "b"], ["b", "d", "c"])
-  Peers.set(targets.map(to => link("a:1-100", "{to}:1-100", score: 900)), [bed_gene()])
-  with_servers(() => {
-    output = run_command("--edition v2 c:1-100 genes@v1").stdout
-    (_, some(rest)) = output.cut_text("3 equally good destinations\n") else panic("there's no tie")
-    expect rest.lines().map(line => Text(line.trim().cut(' ').0)) == targets.map(to => "{to}:11-70")
-  })
+  links = targets.map(to => link("a:1-100", "{to}:1-100", score: 900))
+  output = run_with(links, [long_gene()], "--edition v2 c:1-100 genes@v1").stdout
+  (_, some(rest)) = output.cut_text("3 equally good destinations\n") else panic("there's no tie")
+  expect rest.lines().map(line => Text(line.trim().cut(' ').0)) == targets.map(to => "{to}:11-70")
 }
 
 test "a direction mark in the figure's edition is replaced in the title" {
   edition = "v\u{200e}2"
-  Peers.set([link("a:1-100", "c:1-100", score: 900)], [bed_gene()])
   Peers.new_edition = edition
-  with_servers(() => {
-    run = run_command("--edition {edition} c:1-100 genes@v1")
-    expect run.exit_code == 0
-    expect run.stdout.lines()[0] == "c:1-100 in v\u{fffd}2, 2 bases to a column"
-  })
+  run = run_with([main_link()], [long_gene()], "--edition {edition} c:1-100 genes@v1")
+  expect run.exit_code == 0
+  expect run.stdout.lines()[0] == "c:1-100 in v\u{fffd}2, 2 bases to a column"
 }
 
 test "a server's names can't send commands to the terminal or forge a line" {
-  Peers.set([link("a\n:1-10", "b:1-10")], [gene("v1", "\u{1b}[2J\n", "a\n:6-15")])
-  with_servers(() => {
-    output = run_command("-e v2 b:1-20 genes@v1").stdout
-    expect output.contains("\u{fffd}[2J\u{fffd} a\u{fffd}:6-15") and not output.has('\u{1b}')
-  })
+  genes = [gene("v1", "\u{1b}[2J\n", "a\n:6-15")]
+  output = run_with([link("a\n:1-10", "b:1-10")], genes, "-e v2 b:1-20 genes@v1").stdout
+  expect output.contains("\u{fffd}[2J\u{fffd} a\u{fffd}:6-15") and not output.has('\u{1b}')
 }
 
 test "a sequence whose name has a direction mark isn't listed as the one without it" {
   mark = each("\u{200e}", "\u{200f}", "\u{61c}")
-  Peers.set([link("a:1-30", "c{mark}:1-30"), link("a:31-100", "c:81-150")], [bed_gene()])
-  with_servers(() => {
-    expect rows_in(run_command("--edition v2 c:1-100 genes@v1").stdout) == [
-      "1/2 a:11-30 20 to c\u{fffd}:11-30 (+), outside the figure",
-      "2/2 a:31-70 40 to c:81-120 (+)",
-    ]
-  })
+  links = [link("a:1-30", "c{mark}:1-30"), link("a:31-100", "c:81-150")]
+  expect rows_in(run_with(links, [long_gene()], "--edition v2 c:1-100 genes@v1").stdout) == [
+    "1/2 a:11-30 20 to c\u{fffd}:11-30 (+), outside the figure",
+    "2/2 a:31-70 40 to c:81-120 (+)",
+  ]
 }
 
 // A figure whose list has every kind of row, its BED, and the errors that give a name.
@@ -179,10 +170,8 @@ fn printed_with(mark: Str, showing: Showing) -> Text {
     :missing_gene => lapse = Lapse { asking: [("track", "genes")], items: [0] }
   }
 
-  Peers.set(links, [named])
   Peers.set_lapse(lapse)
-  var run = CommandResult {}
-  with_servers(() => run = run_command(shlex.join(words)))
+  run = run_with(links, [named], shlex.join(words))
   expect (run.exit_code == 0) == (showing is :figure | :bed)
   run.stdout + run.stderr
 }
@@ -302,11 +291,9 @@ test "a track or an edition that a server doesn't know is an error, even after a
 
 test "a block with no name for a sequence is an error" {
   nameless = each(link(":1-100", "b:1-100"), link("a:1-100", ":1-100", score: 2))
-  Peers.set([link("a:1-100", "b:1-100"), nameless], [gene("v1", "g", "a:11-30")])
-  with_servers(() => {
-    run = run_command("-e v2 b:1-100 genes@v1")
-    expect run.exit_code == 1 and run.stdout == "" and run.stderr.contains("no name")
-  })
+  links = [link("a:1-100", "b:1-100"), nameless]
+  run = run_with(links, [gene("v1", "g", "a:11-30")], "-e v2 b:1-100 genes@v1")
+  expect run.exit_code == 1 and run.stdout == "" and run.stderr.contains("no name")
 }
 
 test "a server that's down is tried three times" {
@@ -376,22 +363,13 @@ test "the order in which calls are answered makes no difference" {
 
 // ## A server with a rate limit
 
-// Runs the command on a region that comes from this many scaffolds, each with a gene. Returns how
-// long it took too.
-fn run_on_scaffolds(count: Int, take limit: RateLimit) -> (CommandResult, Duration) {
-  Peers.set(
+// Asks for the BED of a region that comes from this many scaffolds, each with a gene.
+fn run_on_scaffolds(count: Int) -> CommandResult {
+  run_with(
     List.filled_by(count, i => link("s{i}:1-100", "c:{100 * i + 1}-{100 * i + 100}", score: 900)),
     List.filled_by(count, i => gene("v1", "G{i}", "s{i}:11-70")),
+    "--edition v2 --bed c:1-{100 * count} genes@v1",
   )
-  Peers.set_rate_limit(limit)
-  var run = CommandResult {}, time = 0s
-  with_servers(() => {
-    started = Clock.monotonic()
-    run = run_command("--edition v2 --bed c:1-{100 * count} genes@v1")
-    time = Clock.monotonic() - started
-  })
-
-  (run, time)
 }
 
 test "a region from many scaffolds is fetched in spite of a rate limit" {
@@ -401,7 +379,8 @@ test "a region from many scaffolds is fetched in spite of a rate limit" {
     (30, RateLimit { calls: 3, retry_after: "1" }),
   )
   lines = List.filled_by(count, i => "c {100 * i + 10} {100 * i + 70} G{i} 0 +")
-  expect run_on_scaffolds(count, limit).0 == bed_of(lines.map(line => line[..]))
+  Peers.set_rate_limit(limit)
+  expect run_on_scaffolds(count) == bed_of(lines.map(line => line[..]))
 }
 
 test "a call isn't given up while its server answers others, in whatever order they come" {
@@ -427,9 +406,11 @@ test "a 429 that overtakes a good answer doesn't end the two minutes" {
 test "a server that only sends 429 is given up after two minutes, or at once if it asks for more" {
   (limit, seconds) =
     each((RateLimit { calls: 0 }, 120), (RateLimit { calls: 0, retry_after: "3600" }, 0))
-  (run, time) = run_on_scaffolds(8, limit)
+  Peers.set_rate_limit(limit)
+  started = Clock.monotonic()
+  run = run_on_scaffolds(8)
   expect run.exit_code == 1 and run.stdout == "" and run.stderr.contains("429")
-  expect time.seconds() == seconds
+  expect (Clock.monotonic() - started).seconds() == seconds
 }
 
 // ## A server that says it failed
@@ -490,10 +471,9 @@ test "an error of null is no error, and other unknown fields are skipped" {
 
 // ## The row of blocks
 
-fn run_small(take links: List<Link>, take genes: List<Gene>) -> CommandResult {
-  Peers.set([main_link()] + links, genes)
-  var run = CommandResult {}
-  with_servers(() => run = run_command(small_command))
+// Draws the small figure, in which these links compete with the main one.
+fn run_with_rivals(links: List<Link>, genes: List<Gene>) -> CommandResult {
+  run = run_with([main_link()] + links, genes, small_command)
   expect run.exit_code == 0
   run
 }
@@ -501,17 +481,17 @@ fn run_small(take links: List<Link>, take genes: List<Gene>) -> CommandResult {
 fn row_of(run: CommandResult) -> Text { read_drawings(run.stdout)[0].blocks else panic("no row") }
 
 test "a flipped block that loses isn't shown" {
-  run = run_small([link("a:31-60", "c:31-60", "-", 300)], [middle_gene()])
+  run = run_with_rivals([link("a:31-60", "c:31-60", "-", 300)], [middle_gene()])
   expect run.stdout.contains("\n  ----------  blocks\n     >>>\n     G\n")
 }
 
 test "bases that go somewhere better leave a blank, even with no feature on them" {
-  run = run_small([link("a:26-65", "d:1-40", score: 950)], [])
+  run = run_with_rivals([link("a:26-65", "d:1-40", score: 950)], [])
   expect row_of(run) == "---   ----" and run.stderr == warning("genes@v1")
 }
 
 test "tied bases leave a blank" {
-  run = run_small([link("a:31-60", "d:1-30", score: 900)], [middle_gene()])
+  run = run_with_rivals([link("a:31-60", "d:1-30", score: 900)], [middle_gene()])
   expect row_of(run) == "---   ----"
   expect run.stdout.contains("(nothing to draw)")
   expect run.stdout.contains("a:31-60  30  unmapped: 2 equally good destinations")
@@ -524,16 +504,14 @@ test "blocks that agree don't tie, and a flipped block is shown just where it wi
     link("a:201-225", "c:71-95", "-", 10),
     link("a:201-210", "d:1-10", score: 20),
   ]
-  expect row_of(run_small(links, [middle_gene()])) == "-------xx-"
+  expect row_of(run_with_rivals(links, [middle_gene()])) == "-------xx-"
 }
 
 // ## Joining
 
-// What's printed for a gene G at a:11-70.
-fn joined(links: List<Link>, options: Str = "--join 20") -> Text {
-  Peers.set(links, [gene("v1", "G", "a:11-70")])
-  var run = CommandResult {}
-  with_servers(() => run = run_command("{small_command} {options}"))
+// What's printed for the long gene.
+fn figure_for(links: List<Link>, options: Str = "--join 20") -> Text {
+  run = run_with(links, [long_gene()], "{small_command} {options}")
   expect run.exit_code == 0 and run.stderr == ""
   run.stdout
 }
@@ -557,7 +535,7 @@ fn deletion_and_insertion() -> List<Link> {
 }
 
 test "a gene is one bar across a deletion and an insertion" {
-  output = joined(deletion_and_insertion())
+  output = figure_for(deletion_and_insertion())
   expect bars_in(output) == ["G* [ >>>>.>>> ]"]
   expect output.ends_with("""
     genes@v1: 1 feature, 60 bases = 57 mapped + 3 unmapped
@@ -573,11 +551,12 @@ test "a gene is one bar across a deletion and an insertion" {
 }
 
 test "--join 0 changes nothing" {
-  expect joined(deletion_and_insertion(), "--join 0") == joined(deletion_and_insertion(), "")
+  expect figure_for(deletion_and_insertion(), "--join 0")
+    == figure_for(deletion_and_insertion(), "")
 }
 
 test "a gap that's one base too long still splits a gene" {
-  output = joined(deletion_and_insertion(), "--join 19")
+  output = figure_for(deletion_and_insertion(), "--join 19")
   expect bars_in(output) == ["G*[1/2] [ >>>>     ]", "G[2/2] [      >>> ]"]
   expect output.contains("\n  0 intact, 0 joined, 1 split, 0 unplaced\n")
   expect rows_in(output) == [
@@ -588,7 +567,7 @@ test "a gap that's one base too long still splits a gene" {
 }
 
 test "flipped pieces join" {
-  output = joined([link("a:1-30", "c:71-100", "-"), link("a:34-100", "c:1-67", "-")])
+  output = figure_for([link("a:1-30", "c:71-100", "-"), link("a:34-100", "c:1-67", "-")])
   expect bars_in(output) == ["G* [   <<<<<< ]"]
   expect rows_in(output) == [
     "1/1 a:11-70 60 to c:31-90 (-), flipped, joined: 60 - 3 lost + 3 gained = 60",
@@ -605,13 +584,14 @@ test "nothing joins across a tie, an overlap or a flip" {
   )
   key = "     Joined: * has small gaps   . none of its bases lands here\n"
   tally = "  0 intact, 0 joined, 1 split, 0 unplaced\n"
-  expect joined(links) == joined(links, "")
-    .replace("lands here\n", "lands here\n{key}")
-    .replace("  searched", "{tally}  searched")
+  expect figure_for(links)
+    == figure_for(links, "")
+      .replace("lands here\n", "lands here\n{key}")
+      .replace("  searched", "{tally}  searched")
 }
 
 test "pieces join across the figure's edge" {
-  output = joined([link("a:1-30", "c:61-90"), link("a:31-100", "c:111-180")])
+  output = figure_for([link("a:1-30", "c:61-90"), link("a:31-100", "c:111-180")])
   expect bars_in(output) == ["G* [       >>.~]"]
   expect rows_in(output)
     == ["1/1 a:11-70 60 to c:71-150 (+), joined: 60 - 0 lost + 20 gained = 80", "gained c:91-110"]
@@ -620,15 +600,12 @@ test "pieces join across the figure's edge" {
 test "a joined piece's label moves left at the right edge" {
   name = "A_long_gene_name_here_that_is_long"
   links = [link("a:1-30", "c:61-90", score: 900), link("a:31-100", "c:111-180", score: 900)]
-  Peers.set(links, [bed_gene(name)])
-  with_servers(() => {
-    output = run_command("--edition v2 --join 20 c:1-100 genes@v1").stdout
-    expect output.contains("\n{" ".repeat(37)}>>>>>>>>>>.....~\n{" ".repeat(17)}{name}*\n")
-  })
+  output = run_with(links, [long_gene(name)], "--edition v2 --join 20 c:1-100 genes@v1").stdout
+  expect output.contains("\n{" ".repeat(37)}>>>>>>>>>>.....~\n{" ".repeat(17)}{name}*\n")
 }
 
 test "unmapped bases at an end aren't part of a joined piece" {
-  output = joined([link("a:13-30", "c:13-30"), link("a:34-100", "c:31-97")])
+  output = figure_for([link("a:13-30", "c:13-30"), link("a:34-100", "c:31-97")])
   expect bars_in(output) == ["G*[2/2] [ >>>>>>   ]"]
   expect output.contains("\n  0 intact, 0 joined, 1 split, 0 unplaced\n")
   expect output.contains("G a:11-70 (+): 60 bases = 55 mapped + 5 unmapped")
@@ -645,37 +622,23 @@ test "a joined piece isn't drawn if the figure is all in what it gained" {
     link("a:31-100", "c:51-120"),
     link("a:11-20", "c:31-40", score: 0),
   ]
-  Peers.set(links, [gene("v1", "G", "a:11-70")])
-  with_servers(() => {
-    output = run_command("-e v2 --join 20 c:31-50 genes@v1").stdout
-    expect output.contains("(nothing to draw)")
-    expect rows_in(output) == [
-      "1/1 a:11-70 60 to c:11-90 (+), outside the figure, joined: 60 - 0 lost + 20 gained = 80",
-      "gained c:31-50",
-    ]
-  })
-}
-
-test "--join doesn't change what's fetched" (seed: u64) {
-  world = World.random_with_joins(seed)
-  _ = output_for(World { ..world, join: 0 })
-  plain = copy Peers.questions
-  _ = output_for(world)
-  expect Peers.questions[plain.size..].sorted() == plain.sorted()
+  output = run_with(links, [long_gene()], "-e v2 --join 20 c:31-50 genes@v1").stdout
+  expect output.contains("(nothing to draw)")
+  expect rows_in(output) == [
+    "1/1 a:11-70 60 to c:11-90 (+), outside the figure, joined: 60 - 0 lost + 20 gained = 80",
+    "gained c:31-50",
+  ]
 }
 
 // ## BED
 
 const bed_command = "--edition v2 --bed c:1-100 genes@v1"
 
-fn bed_gene(name: Str = "G", strand: Str = "+") -> Gene { gene("v1", name, "a:11-70", strand) }
+fn long_gene(name: Str = "G", strand: Str = "+") -> Gene { gene("v1", name, "a:11-70", strand) }
 fn shifted() -> Link { link("a:1-100", "c:21-120") }
 
 fn run_bed(links: List<Link>, genes: List<Gene>, options: Str = "") -> CommandResult {
-  Peers.set(links, genes)
-  var run = CommandResult {}
-  with_servers(() => run = run_command("{bed_command} {options}"))
-  run
+  run_with(links, genes, "{bed_command} {options}")
 }
 
 // A run that prints these lines for genes@v1, in which a space stands for a tab.
@@ -685,33 +648,33 @@ fn bed_of(lines: [Str]) -> CommandResult {
 }
 
 test "a BED line counts from 0, and leaves out the end" {
-  expect run_bed([shifted()], [bed_gene()]) == bed_of(["c 30 90 G 0 +"])
+  expect run_bed([shifted()], [long_gene()]) == bed_of(["c 30 90 G 0 +"])
 }
 
 test "a flip turns a BED line round, if its gene has a direction" {
   (recorded, landed) = each(("+", "-"), ("-", "+"), (".", "."))
-  expect run_bed([link("a:1-100", "c:11-110", "-")], [bed_gene("G", recorded)])
+  expect run_bed([link("a:1-100", "c:11-110", "-")], [long_gene("G", recorded)])
     == bed_of(["c 40 100 G 0 {landed}"])
 }
 
 test "each piece has a BED line, and a joined piece has one for its whole stretch" {
   links = [link("a:1-30", "c:61-90"), link("a:31-100", "c:111-180")]
-  expect run_bed(links, [bed_gene()]) == bed_of(["c 70 90 G[1/2] 0 +", "c 110 150 G[2/2] 0 +"])
-  expect run_bed(links, [bed_gene()], "--join 20") == bed_of(["c 70 150 G* 0 +"])
+  expect run_bed(links, [long_gene()]) == bed_of(["c 70 90 G[1/2] 0 +", "c 110 150 G[2/2] 0 +"])
+  expect run_bed(links, [long_gene()], "--join 20") == bed_of(["c 70 150 G* 0 +"])
 }
 
 test "a piece on another sequence has a BED line too" {
-  expect run_bed([link("a:1-30", "d:1-30"), link("a:31-100", "c:81-150")], [bed_gene()])
+  expect run_bed([link("a:1-30", "d:1-30"), link("a:31-100", "c:81-150")], [long_gene()])
     == bed_of(["c 80 120 G[2/2] 0 +", "d 10 30 G[1/2] 0 +"])
 }
 
 test "a gene's name can't add a field or a line to the BED, or leave a field empty" {
   (name, label) = each(("A\tB", "A\u{fffd}B"), ("A\r\nB", "A\u{fffd}\u{fffd}B"), ("", "."))
-  expect run_bed([shifted()], [bed_gene(name)]) == bed_of(["c 30 90 {label} 0 +"])
+  expect run_bed([shifted()], [long_gene(name)]) == bed_of(["c 30 90 {label} 0 +"])
 }
 
 test "nor can a sequence's name, and a piece of a nameless gene keeps its number" {
-  expect run_bed([link("a:1-30", "d\t\n:1-30"), link("a:31-100", "c:81-150")], [bed_gene("")])
+  expect run_bed([link("a:1-30", "d\t\n:1-30"), link("a:31-100", "c:81-150")], [long_gene("")])
     == bed_of(["c 80 120 [2/2] 0 +", "d\u{fffd}\u{fffd} 10 30 [1/2] 0 +"])
 }
 
@@ -724,7 +687,7 @@ test "an edition's name can't add a line to the BED" {
 
 test "BED lines are sorted as they're printed, with text by code point" {
   names: [Str] = ["\u{1f331}", "\t", "\n", "é", "a", "Z", "", "-"]
-  genes = names.map(name => bed_gene(name)) + [bed_gene("a", "."), bed_gene("a", "-")]
+  genes = names.map(name => long_gene(name)) + [long_gene("a", "."), long_gene("a", "-")]
   expect run_bed([shifted()], genes) == bed_of([
     "c 30 90 - 0 +",
     "c 30 90 . 0 +",
@@ -749,12 +712,12 @@ test "a tied or dropped gene has no BED line, and doesn't vanish without a word"
     [link("a:1-10", "c:1-10"), link("a:71-100", "c:11-40")],
   )
   stderr = note("genes@v1", "60 bases = 0 mapped + 60 unmapped")
-  expect run_bed(links, [bed_gene()]) == CommandResult { ..bed_of([]), stderr }
+  expect run_bed(links, [long_gene()]) == CommandResult { ..bed_of([]), stderr }
 }
 
 test "the bases that a joined BED line lost are reported as unmapped" {
   stderr = note("genes@v1", "60 bases = 57 mapped + 3 unmapped")
-  expect run_bed(deletion_and_insertion(), [bed_gene()], "--join 20")
+  expect run_bed(deletion_and_insertion(), [long_gene()], "--join 20")
     == CommandResult { ..bed_of(["c 10 87 G* 0 +"]), stderr }
 }
 
@@ -772,16 +735,8 @@ test "there's no BED if the feature server answers 404" {
 }
 
 test "there's no BED if a later track fails" {
-  run = run_bed([shifted()], [bed_gene()], "typo@v1")
+  run = run_bed([shifted()], [long_gene()], "typo@v1")
   expect run.exit_code == 1 and run.stdout == ""
-}
-
-test "--bed doesn't change what's fetched" (seed: u64) {
-  world = World.random(seed)
-  _ = output_for(world)
-  plain = copy Peers.questions
-  _ = output_for(World { ..world, is_bed: true })
-  expect Peers.questions[plain.size..].sorted() == plain.sorted()
 }
 
 // ## Tracks with no features
@@ -791,35 +746,32 @@ fn warning(source: Str) -> Text {
 }
 
 test "a sequence that's spelled another way gets one warning, and the same figure" {
-  Peers.set([main_link()], [gene("v1", "G", "A:31-60")])
-  with_servers(() => {
-    run = run_command("{small_command} genes@v1")
-    expect run.exit_code == 0 and run.stderr == warning("genes@v1")
-    expect run.stdout == """
-      c:1-100 in v2, 10 bases to a column
+  run = run_with([main_link()], [gene("v1", "G", "A:31-60")], "{small_command} genes@v1")
+  expect run.exit_code == 0 and run.stderr == warning("genes@v1")
+  expect run.stdout == """
+    c:1-100 in v2, 10 bases to a column
 
-        1
-        |.........
+      1
+      |.........
 
-      genes@v1
-        ----------  blocks
-        (nothing to draw)
+    genes@v1
+      ----------  blocks
+      (nothing to draw)
 
-      genes@v1
-        ----------  blocks
-        (nothing to draw)
+    genes@v1
+      ----------  blocks
+      (nothing to draw)
 
-      Key  > forward   < reverse   = no direction   ~ runs off the edge   [2/3] piece 2 of 3
-           Blocks: - same direction   x flipped   blank: nothing lands here
+    Key  > forward   < reverse   = no direction   ~ runs off the edge   [2/3] piece 2 of 3
+         Blocks: - same direction   x flipped   blank: nothing lands here
 
-      genes@v1: 0 features, 0 bases = 0 mapped + 0 unmapped
-        searched a:1-100
+    genes@v1: 0 features, 0 bases = 0 mapped + 0 unmapped
+      searched a:1-100
 
-      genes@v1: 0 features, 0 bases = 0 mapped + 0 unmapped
-        searched a:1-100
+    genes@v1: 0 features, 0 bases = 0 mapped + 0 unmapped
+      searched a:1-100
 
-      """
-  })
+    """
 }
 
 test "there's no warning if a later track fails" {
@@ -993,19 +945,13 @@ test "each column has an arrow for each base that lands there" (
 
 // ## Several tracks and sequences, at any width and --max-gap, against the model in model.tests
 
+// Also checks the exit code, the warnings and the notes.
 fn output_for(world: World) -> Text {
-  Peers.set(world.links, world.genes)
-  var output = ""
-  with_servers(() => {
-    run = run_command(world.command())
-    expect run.exit_code == 0
-    warnings = world.empty_tracks().map(source => warning(source))
-    notes = world.tracks_to_note().map(((source, totals)) => note(source, totals))
-    expect run.stderr == (warnings + notes).join("")
-    output = run.stdout
-  })
-
-  output
+  run = run_with(world.links, world.genes, world.command())
+  warnings = world.empty_tracks().map(source => warning(source))
+  notes = world.tracks_to_note().map(((source, totals)) => note(source, totals))
+  expect run.exit_code == 0 and run.stderr == (warnings + notes).join("")
+  run.stdout
 }
 
 test "the list, its totals and the searched regions are the model's" (seed: u64) {
@@ -1038,6 +984,18 @@ test "the row of blocks doesn't depend on the features or on --max-gap" (seed: u
   bare = World { ..world, genes: [], max_gap: each(0, 100) }
   expect read_drawings(output_for(bare)).map(drawing => drawing.blocks)
     == world.drawings().map(drawing => drawing.blocks)
+}
+
+fn questions_for(world: World) -> List<Text> {
+  earlier = Peers.questions.size
+  _ = output_for(world)
+  Peers.questions[earlier..].sorted()
+}
+
+test "neither --join nor --bed changes what's fetched" (seed: u64) {
+  for world in [World.random_with_joins(seed), World { ..World.random(seed), is_bed: true }] {
+    expect questions_for(world) == questions_for(World { ..world, join: 0, is_bed: false })
+  }
 }
 
 // With the longest period, a call can be refused for minutes while others are answered.

@@ -1,6 +1,6 @@
 import settings
-import server/scenarios { Peers, peer_address }
-import ./fake_servers { FakeServers, gene, link }
+import server/scenarios { Peers }
+import ./fake_servers { FakeServers, gene, link, run_beside_servers }
 import ./helpers { region }
 import ./service { Service }
 
@@ -38,11 +38,7 @@ fn print_track() -> u8 {
 }
 
 fn expect_track(expected: Str) {
-  variables: [Str] = [
-    "FEATURES_URL={peer_address("features")}",
-    "BLOCKS_URL={peer_address("blocks")}",
-  ]
-  scenarios.run(print_track, autostart: false, settings: variables, () => {
+  run_beside_servers(print_track, () => {
     run = scenarios.run_command("")
     expect run.exit_code == 0 and run.stdout == expected
   })
