@@ -6,15 +6,18 @@ import server/scenarios {
 }
 import ./fake_servers { FakeServers, Gene, Lapse, Link, RateLimit, gene, link, run_beside_servers }
 import ./model { World, read_drawings, read_list, read_words }
+import ./end_to_end/samples {
+  bed_of, long_gene, main_link, middle_gene, note, rows_in, small_command, warning,
+}
 
 with scenarios
 with Peers = FakeServers {}
 
 // For a test that has several runs, or that acts on the servers around one.
-fn with_servers(scene: fn()) { run_beside_servers(main, scene) }
+pub fn with_servers(scene: fn()) { run_beside_servers(main, scene) }
 
 // Stocks the servers, and runs the command once.
-fn run_with(links: List<Link>, genes: List<Gene>, arguments: Str) -> CommandResult {
+pub fn run_with(links: List<Link>, genes: List<Gene>, arguments: Str) -> CommandResult {
   Peers.set(links, genes)
   var run = CommandResult {}
   with_servers(() => run = run_command(arguments))
@@ -415,11 +418,7 @@ test "a server that only sends 429 is given up after two minutes, or at once if 
 
 // ## A server that says it failed
 
-const small_command = "--edition v2 --width 10 c:1-100 genes@v1"
 const unavailable = `{"items": [], "error": "database unavailable"}`
-
-fn main_link() -> Link { link("a:1-100", "c:1-100", score: 900) }
-fn middle_gene() -> Gene { gene("v1", "G", "a:31-60") }
 
 test "a feature server's error isn't taken for an empty track" {
   Peers.set([main_link()], [])
@@ -507,243 +506,7 @@ test "blocks that agree don't tie, and a flipped block is shown just where it wi
   expect row_of(run_with_rivals(links, [middle_gene()])) == "-------xx-"
 }
 
-// ## Joining
-
-// What's printed for the long gene.
-fn figure_for(links: List<Link>, options: Str = "--join 20") -> Text {
-  run = run_with(links, [long_gene()], "{small_command} {options}")
-  expect run.exit_code == 0 and run.stderr == ""
-  run.stdout
-}
-
-// Each bar's label, and the bar in the figure's ten columns with any edge mark after them.
-fn bars_in(output: Str) -> List<Text> {
-  read_drawings(output)[0].bars.map(bar => {
-    "{bar.label.text} [{(" ".repeat(bar.body.column) + bar.body.text).pad_end(10)}]"
-  })
-}
-
-// The lines below G's heading in the list, with one space between words.
-fn rows_in(output: Str) -> List<Text> {
-  lines = read_list(output)
-  heading = lines.find_where(line => line.starts_with("G ")) else panic("G isn't listed")
-  copy lines[heading + 1..]
-}
-
-fn deletion_and_insertion() -> List<Link> {
-  [link("a:1-30", "c:1-30"), link("a:34-50", "c:31-47"), link("a:51-100", "c:68-117")]
-}
-
-test "a gene is one bar across a deletion and an insertion" {
-  output = figure_for(deletion_and_insertion())
-  expect bars_in(output) == ["G* [ >>>>.>>> ]"]
-  expect output.ends_with("""
-    genes@v1: 1 feature, 60 bases = 57 mapped + 3 unmapped
-      0 intact, 1 joined, 0 split, 0 unplaced
-      searched a:1-83
-
-      G a:11-70 (+): 60 bases = 57 mapped + 3 unmapped
-        1/1  a:11-70  60  to c:11-87 (+), joined: 60 - 3 lost + 20 gained = 77
-                            lost a:31-33
-                            gained c:48-67
-
-    """)
-}
-
-test "--join 0 changes nothing" {
-  expect figure_for(deletion_and_insertion(), "--join 0")
-    == figure_for(deletion_and_insertion(), "")
-}
-
-test "a gap that's one base too long still splits a gene" {
-  output = figure_for(deletion_and_insertion(), "--join 19")
-  expect bars_in(output) == ["G*[1/2] [ >>>>     ]", "G[2/2] [      >>> ]"]
-  expect output.contains("\n  0 intact, 0 joined, 1 split, 0 unplaced\n")
-  expect rows_in(output) == [
-    "1/2 a:11-50 40 to c:11-47 (+), joined: 40 - 3 lost + 0 gained = 37",
-    "lost a:31-33",
-    "2/2 a:51-70 20 to c:68-87 (+)",
-  ]
-}
-
-test "flipped pieces join" {
-  output = figure_for([link("a:1-30", "c:71-100", "-"), link("a:34-100", "c:1-67", "-")])
-  expect bars_in(output) == ["G* [   <<<<<< ]"]
-  expect rows_in(output) == [
-    "1/1 a:11-70 60 to c:31-90 (-), flipped, joined: 60 - 3 lost + 3 gained = 60",
-    "lost a:31-33",
-    "gained c:68-70",
-  ]
-}
-
-test "nothing joins across a tie, an overlap or a flip" {
-  links: List<Link> = each(
-    [link("a:1-100", "c:1-100"), link("a:31-33", "d:1-3")],
-    [link("a:1-40", "c:1-40"), link("a:41-100", "c:40-99")],
-    [link("a:1-30", "c:1-30"), link("a:31-33", "c:31-33", "-"), link("a:34-100", "c:34-100")],
-  )
-  key = "     Joined: * has small gaps   . none of its bases lands here\n"
-  tally = "  0 intact, 0 joined, 1 split, 0 unplaced\n"
-  expect figure_for(links)
-    == figure_for(links, "")
-      .replace("lands here\n", "lands here\n{key}")
-      .replace("  searched", "{tally}  searched")
-}
-
-test "pieces join across the figure's edge" {
-  output = figure_for([link("a:1-30", "c:61-90"), link("a:31-100", "c:111-180")])
-  expect bars_in(output) == ["G* [       >>.~]"]
-  expect rows_in(output)
-    == ["1/1 a:11-70 60 to c:71-150 (+), joined: 60 - 0 lost + 20 gained = 80", "gained c:91-110"]
-}
-
-test "a joined piece's label moves left at the right edge" {
-  name = "A_long_gene_name_here_that_is_long"
-  links = [link("a:1-30", "c:61-90", score: 900), link("a:31-100", "c:111-180", score: 900)]
-  output = run_with(links, [long_gene(name)], "--edition v2 --join 20 c:1-100 genes@v1").stdout
-  expect output.contains("\n{" ".repeat(37)}>>>>>>>>>>.....~\n{" ".repeat(17)}{name}*\n")
-}
-
-test "unmapped bases at an end aren't part of a joined piece" {
-  output = figure_for([link("a:13-30", "c:13-30"), link("a:34-100", "c:31-97")])
-  expect bars_in(output) == ["G*[2/2] [ >>>>>>   ]"]
-  expect output.contains("\n  0 intact, 0 joined, 1 split, 0 unplaced\n")
-  expect output.contains("G a:11-70 (+): 60 bases = 55 mapped + 5 unmapped")
-  expect rows_in(output) == [
-    "1/2 a:11-12 2 unmapped: no block covers it",
-    "2/2 a:13-70 58 to c:13-67 (+), joined: 58 - 3 lost + 0 gained = 55",
-    "lost a:31-33",
-  ]
-}
-
-test "a joined piece isn't drawn if the figure is all in what it gained" {
-  links = [
-    link("a:1-30", "c:1-30"),
-    link("a:31-100", "c:51-120"),
-    link("a:11-20", "c:31-40", score: 0),
-  ]
-  output = run_with(links, [long_gene()], "-e v2 --join 20 c:31-50 genes@v1").stdout
-  expect output.contains("(nothing to draw)")
-  expect rows_in(output) == [
-    "1/1 a:11-70 60 to c:11-90 (+), outside the figure, joined: 60 - 0 lost + 20 gained = 80",
-    "gained c:31-50",
-  ]
-}
-
-// ## BED
-
-const bed_command = "--edition v2 --bed c:1-100 genes@v1"
-
-fn long_gene(name: Str = "G", strand: Str = "+") -> Gene { gene("v1", name, "a:11-70", strand) }
-fn shifted() -> Link { link("a:1-100", "c:21-120") }
-
-fn run_bed(links: List<Link>, genes: List<Gene>, options: Str = "") -> CommandResult {
-  run_with(links, genes, "{bed_command} {options}")
-}
-
-// A run that prints these lines for genes@v1, in which a space stands for a tab.
-fn bed_of(lines: [Str]) -> CommandResult {
-  body = lines.map(line => line.replace(" ", "\t") + "\n").join("")
-  CommandResult { stdout: "# genes@v1\n{body}" }
-}
-
-test "a BED line counts from 0, and leaves out the end" {
-  expect run_bed([shifted()], [long_gene()]) == bed_of(["c 30 90 G 0 +"])
-}
-
-test "a flip turns a BED line round, if its gene has a direction" {
-  (recorded, landed) = each(("+", "-"), ("-", "+"), (".", "."))
-  expect run_bed([link("a:1-100", "c:11-110", "-")], [long_gene("G", recorded)])
-    == bed_of(["c 40 100 G 0 {landed}"])
-}
-
-test "each piece has a BED line, and a joined piece has one for its whole stretch" {
-  links = [link("a:1-30", "c:61-90"), link("a:31-100", "c:111-180")]
-  expect run_bed(links, [long_gene()]) == bed_of(["c 70 90 G[1/2] 0 +", "c 110 150 G[2/2] 0 +"])
-  expect run_bed(links, [long_gene()], "--join 20") == bed_of(["c 70 150 G* 0 +"])
-}
-
-test "a piece on another sequence has a BED line too" {
-  expect run_bed([link("a:1-30", "d:1-30"), link("a:31-100", "c:81-150")], [long_gene()])
-    == bed_of(["c 80 120 G[2/2] 0 +", "d 10 30 G[1/2] 0 +"])
-}
-
-test "a gene's name can't add a field or a line to the BED, or leave a field empty" {
-  (name, label) = each(("A\tB", "A\u{fffd}B"), ("A\r\nB", "A\u{fffd}\u{fffd}B"), ("", "."))
-  expect run_bed([shifted()], [long_gene(name)]) == bed_of(["c 30 90 {label} 0 +"])
-}
-
-test "nor can a sequence's name, and a piece of a nameless gene keeps its number" {
-  expect run_bed([link("a:1-30", "d\t\n:1-30"), link("a:31-100", "c:81-150")], [long_gene("")])
-    == bed_of(["c 80 120 [2/2] 0 +", "d\u{fffd}\u{fffd} 10 30 [1/2] 0 +"])
-}
-
-test "an edition's name can't add a line to the BED" {
-  with_servers(() => {
-    run = run_command("-e v\u{2028}2 --bed c:1-100 genes@v\u{2028}2")
-    expect run.stdout == "# genes@v\u{fffd}2\n"
-  })
-}
-
-test "BED lines are sorted as they're printed, with text by code point" {
-  names: [Str] = ["\u{1f331}", "\t", "\n", "é", "a", "Z", "", "-"]
-  genes = names.map(name => long_gene(name)) + [long_gene("a", "."), long_gene("a", "-")]
-  expect run_bed([shifted()], genes) == bed_of([
-    "c 30 90 - 0 +",
-    "c 30 90 . 0 +",
-    "c 30 90 Z 0 +",
-    "c 30 90 a 0 +",
-    "c 30 90 a 0 -",
-    "c 30 90 a 0 .",
-    "c 30 90 é 0 +",
-    "c 30 90 \u{fffd} 0 +",
-    "c 30 90 \u{fffd} 0 +",
-    "c 30 90 \u{1f331} 0 +",
-  ])
-}
-
-fn note(source: Str, totals: Str) -> Text {
-  "twomaps: note: {source} has {totals}; run without --bed to list the unmapped ones\n"
-}
-
-test "a tied or dropped gene has no BED line, and doesn't vanish without a word" {
-  links: List<Link> = each(
-    [shifted(), link("a:1-100", "d:1-100")],
-    [link("a:1-10", "c:1-10"), link("a:71-100", "c:11-40")],
-  )
-  stderr = note("genes@v1", "60 bases = 0 mapped + 60 unmapped")
-  expect run_bed(links, [long_gene()]) == CommandResult { ..bed_of([]), stderr }
-}
-
-test "the bases that a joined BED line lost are reported as unmapped" {
-  stderr = note("genes@v1", "60 bases = 57 mapped + 3 unmapped")
-  expect run_bed(deletion_and_insertion(), [long_gene()], "--join 20")
-    == CommandResult { ..bed_of(["c 10 87 G* 0 +"]), stderr }
-}
-
-test "a track with no features has its comment in the BED, and its warning" {
-  expect run_bed([shifted()], []) == CommandResult { ..bed_of([]), stderr: warning("genes@v1") }
-}
-
-test "there's no BED if the feature server answers 404" {
-  Peers.set([shifted()], [])
-  with_servers(() => {
-    set_peer("features", :status(404))
-    run = run_command(bed_command)
-    expect run.exit_code == 1 and run.stdout == ""
-  })
-}
-
-test "there's no BED if a later track fails" {
-  run = run_bed([shifted()], [long_gene()], "typo@v1")
-  expect run.exit_code == 1 and run.stdout == ""
-}
-
 // ## Tracks with no features
-
-fn warning(source: Str) -> Text {
-  "twomaps: warning: {source} has no features here; check that track and sequence names match exactly\n"
-}
 
 test "a sequence that's spelled another way gets one warning, and the same figure" {
   run = run_with([main_link()], [gene("v1", "G", "A:31-60")], "{small_command} genes@v1")
