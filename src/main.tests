@@ -1,13 +1,12 @@
 // These tests run the real main against fakes of both servers.
 import shlex
 import sim
-import server/scenarios {
-  Behavior, CommandResult, Peers, checkpoint, run_command, set_peer, set_peer_behavior,
-}
+import server/scenarios { CommandResult, Peers, checkpoint, run_command }
 import ./fake_servers { FakeServers, Gene, Lapse, Link, RateLimit, gene, link, run_beside_servers }
 import ./model { World, read_drawings, read_list, read_words }
 import ./end_to_end/samples {
-  bed_of, long_gene, main_link, middle_gene, note, rows_in, small_command, warning,
+  command, long_gene, main_link, middle_gene, note, rows_in, small_command, stock_servers, warning,
+  whole_output,
 }
 
 with scenarios
@@ -24,62 +23,7 @@ pub fn run_with(links: List<Link>, genes: List<Gene>, arguments: Str) -> Command
   run
 }
 
-// ## One figure with a bit of everything
-
-const command = "--edition v2 --width 30 b:101-400 genes@v2 genes@v1"
-
-fn stock_servers() {
-  links = [
-    link("a:1-100", "b:101-200"),
-    link("a:121-220", "b:201-300", "-"),
-    link("a:221-300", "b:321-400"),
-    link("a:251-300", "c:1-50"),
-  ]
-  Peers.set(links, [
-    gene("v2", "same", "b:111-150"),
-    gene("v1", "same", "a:11-50"),
-    gene("v1", "torn", "a:81-150"),
-    gene("v1", "turned", "a:181-220"),
-    gene("v1", "twin", "a:261-290", "-"),
-  ])
-}
-
-const whole_output = """
-  b:101-400 in v2, 10 bases to a column
-
-             200       300
-    .........|.........|..........
-
-  genes@v2
-     >>>>
-     same
-
-  genes@v1
-    ----------xxxxxxxxxx  ---       blocks
-     >>>>   >>
-     same   torn[1/3]
-              <<<<   <<<
-              turned torn[3/3]
-
-  Key  > forward   < reverse   = no direction   ~ runs off the edge   [2/3] piece 2 of 3
-       Blocks: - same direction   x flipped   blank: nothing lands here
-
-  genes@v2: 1 feature, 40 bases = 40 mapped + 0 unmapped
-
-  genes@v1: 4 features, 180 bases = 130 mapped + 50 unmapped
-    searched a:1-300
-
-    torn a:81-150 (+): 70 bases = 50 mapped + 20 unmapped
-      1/3  a:81-100   20  to b:181-200 (+)
-      2/3  a:101-120  20  unmapped: no block covers it
-      3/3  a:121-150  30  to b:271-300 (-), flipped
-
-    twin a:261-290 (-): 30 bases = 0 mapped + 30 unmapped
-      1/1  a:261-290  30  unmapped: 2 equally good destinations
-                            b:361-390 (-)
-                            c:11-40 (-), outside the figure
-
-  """
+// ## The figure and its list
 
 test "two editions are drawn in one figure, and the awkward features are listed" {
   stock_servers()
@@ -202,7 +146,7 @@ test "so is one with a quote, or a character that can't be seen" {
   )
 }
 
-// ## Failures
+// ## The command line
 
 test "a wrong command line or setting exits with 2, and asks the servers nothing" {
   with_servers(() => {
@@ -282,192 +226,6 @@ test "--help needs no servers" {
   })
 }
 
-test "a track or an edition that a server doesn't know is an error, even after a good track" {
-  stock_servers()
-  with_servers(() => {
-    (source, server) = each(("typo@v1", "the feature server"), ("genes@v0", "the block server"))
-    run = run_command("{command} {source}")
-    expect run.exit_code == 1 and run.stdout == ""
-    expect run.stderr.contains(source) and run.stderr.contains(server)
-  })
-}
-
-test "a block with no name for a sequence is an error" {
-  nameless = each(link(":1-100", "b:1-100"), link("a:1-100", ":1-100", score: 2))
-  links = [link("a:1-100", "b:1-100"), nameless]
-  run = run_with(links, [gene("v1", "g", "a:11-30")], "-e v2 b:1-100 genes@v1")
-  expect run.exit_code == 1 and run.stdout == "" and run.stderr.contains("no name")
-}
-
-test "a server that's down is tried three times" {
-  with_servers(() => {
-    set_peer("blocks", :status(503))
-    since = checkpoint()
-    expect run_command(command).exit_code == 1
-    expect since.outgoing_calls("GET /blocks").size == 3
-  })
-}
-
-test "a server that hangs or doesn't send JSON gives no figure" {
-  stock_servers()
-  with_servers(() => {
-    behavior = each(Behavior { delay: 1h }, Behavior { body: "<html>" })
-    set_peer_behavior(each("features", "blocks"), behavior)
-    run = run_command(command)
-    expect run.exit_code == 1 and run.stdout == ""
-  })
-}
-
-test "a call gets 30 seconds" {
-  Peers.set([], [gene("v2", "g", "b:1-10")])
-  with_servers(() => {
-    (delay, exit_code) = each((29s, u8(0)), (31s, 1))
-    set_peer_behavior("features", Behavior { delay })
-    expect run_command("-e v2 b:1-10 genes@v2").exit_code == exit_code
-  })
-}
-
-test "a server gets four calls at once, and no more" {
-  (regions, rounds) = each((4, 1), (5, 2))
-  Peers.set(List.filled_by(regions, i => link("s{i}:1-1", "b:{i + 1}-{i + 1}")), [])
-  with_servers(() => {
-    set_peer_behavior("features", Behavior { delay: 10s })
-    started = Clock.monotonic()
-    expect run_command("-e v2 b:1-10 genes@v1").exit_code == 0
-    expect (Clock.monotonic() - started).seconds() == rounds * 10
-  })
-}
-
-test "whichever calls fail, there's the whole figure or none" {
-  stock_servers()
-  with_servers(() => {
-    set_peer("features", :flaky(20))
-    set_peer("blocks", :flaky(20))
-    run = simulate(only: [], () => run_command(command))
-    expect (run.exit_code, run.stdout[..]) == (0, whole_output)
-      or (run.exit_code, run.stdout[..]) == (1, "")
-  })
-}
-
-test "the order in which calls are answered makes no difference" {
-  Peers.set(
-    List.filled_by(
-      6,
-      i => link("s{i}:1-5", "b:{5 * i + 1}-{5 * i + 5}", if i % 2 == 0 { "+" } else { "-" }),
-    ),
-    List.filled_by(6, i => gene("v1", "g{i}", "s{i}:2-{i + 3}")),
-  )
-  with_servers(() => {
-    calm = run_command("-e v2 b:1-30 genes@v1")
-    expect calm.stdout.contains("6 features, 27 bases = 21 mapped + 6 unmapped")
-    expect simulate(only: [], () => run_command("-e v2 b:1-30 genes@v1")) == calm
-  })
-}
-
-// ## A server with a rate limit
-
-// Asks for the BED of a region that comes from this many scaffolds, each with a gene.
-fn run_on_scaffolds(count: Int) -> CommandResult {
-  run_with(
-    List.filled_by(count, i => link("s{i}:1-100", "c:{100 * i + 1}-{100 * i + 100}", score: 900)),
-    List.filled_by(count, i => gene("v1", "G{i}", "s{i}:11-70")),
-    "--edition v2 --bed c:1-{100 * count} genes@v1",
-  )
-}
-
-test "a region from many scaffolds is fetched in spite of a rate limit" {
-  (count, limit) = each(
-    (8, RateLimit { calls: 15 }),
-    (30, RateLimit { calls: 3 }),
-    (30, RateLimit { calls: 3, retry_after: "1" }),
-  )
-  lines = List.filled_by(count, i => "c {100 * i + 10} {100 * i + 70} G{i} 0 +")
-  Peers.set_rate_limit(limit)
-  expect run_on_scaffolds(count) == bed_of(lines.map(line => line[..]))
-}
-
-test "a call isn't given up while its server answers others, in whatever order they come" {
-  Peers.set(List.filled_by(5, i => link("s{i}:1-1", "b:{i + 1}-{i + 1}")), [])
-  with_servers(() => {
-    unlimited = run_command("-e v2 b:1-5 genes@v1")
-    Peers.set_rate_limit(RateLimit { calls: 1, period: 100s, retry_after: "25" })
-    expect simulate(only: [], () => run_command("-e v2 b:1-5 genes@v1")) == unlimited
-  })
-}
-
-test "a 429 that overtakes a good answer doesn't end the two minutes" {
-  Peers.set([link("s0:1-1", "b:1-1"), link("s1:1-1", "b:2-2")], [])
-  with_servers(() => {
-    unlimited = run_command("-e v2 b:1-2 genes@v1")
-
-    // Both of the feature server's calls are refused, and two minutes later just one is.
-    Peers.set_rate_limit(RateLimit { calls: 1, period: 2m, retry_after: "120", answer_time: 5s })
-    expect run_command("-e v2 b:1-2 genes@v1") == unlimited
-  })
-}
-
-test "a server that only sends 429 is given up after two minutes, or at once if it asks for more" {
-  (limit, seconds) =
-    each((RateLimit { calls: 0 }, 120), (RateLimit { calls: 0, retry_after: "3600" }, 0))
-  Peers.set_rate_limit(limit)
-  started = Clock.monotonic()
-  run = run_on_scaffolds(8)
-  expect run.exit_code == 1 and run.stdout == "" and run.stderr.contains("429")
-  expect (Clock.monotonic() - started).seconds() == seconds
-}
-
-// ## A server that says it failed
-
-const unavailable = `{"items": [], "error": "database unavailable"}`
-
-test "a feature server's error isn't taken for an empty track" {
-  Peers.set([main_link()], [])
-  with_servers(() => {
-    set_peer_behavior("features", Behavior { body: unavailable })
-    since = checkpoint()
-    run = run_command(small_command)
-    expect run.exit_code == 1 and run.stdout == ""
-    expect run.stderr.contains("the feature server reported an error")
-    expect run.stderr.contains("database unavailable")
-    expect since.outgoing_calls("GET /features").size == 1
-  })
-}
-
-test "a block server's error on a later page doesn't hide a rival" {
-  Peers.set([main_link(), link("a:31-60", "d:1-30", score: 900)], [middle_gene()])
-  Peers.set_quirk(:second_block_pages(unavailable))
-  with_servers(() => {
-    run = run_command(small_command)
-    expect run.exit_code == 1 and run.stdout == ""
-    expect run.stderr.contains("the block server reported an error")
-  })
-}
-
-test "whichever page reports an error, there's no figure, and its server is named" {
-  stock_servers()
-  with_servers(() => {
-    expect run_command(command).exit_code == 0
-    senders = copy Peers.senders
-    for at, sender in senders {
-      Peers.set_quirk(:adds_to(Peers.senders.size + at, `"error": "oops"`))
-      run = run_command(command)
-      server = if sender == "blocks" { "block" } else { "feature" }
-      expect run.exit_code == 1 and run.stdout == ""
-      expect run.stderr.contains("the {server} server reported an error")
-    }
-  })
-}
-
-test "an error of null is no error, and other unknown fields are skipped" {
-  Peers.set([main_link()], [middle_gene()])
-  Peers.set_quirk(:adds(`"error": null, "total": 1`))
-  with_servers(() => {
-    run = run_command(small_command)
-    expect run.exit_code == 0 and run.stderr == ""
-    expect run.stdout.contains("\n  ----------  blocks\n     >>>\n     G\n")
-  })
-}
-
 // ## The row of blocks
 
 // Draws the small figure, in which these links compete with the main one.
@@ -541,108 +299,6 @@ test "there's no warning if a later track fails" {
   with_servers(() => {
     run = run_command("-e v2 c:1-100 genes@v2 typo@v2")
     expect run.exit_code == 1 and not run.stderr.contains("warning")
-  })
-}
-
-// ## Answers that disagree
-
-fn expect_refusal(arguments: Str, take lapse: Lapse, complaint: Str, source: Str = "genes@v1") {
-  Peers.set_lapse(lapse)
-  with_servers(() => {
-    run = run_command("-e v2 {arguments}")
-    expect run.exit_code == 1 and run.stdout == ""
-    expect run.stderr == "twomaps: can't fetch \"{source}\": {complaint}\n"
-  })
-}
-
-test "a block that's sent for the figure and not for the gene is an error" {
-  Peers.set(
-    [link("a:1-100", "c:101-200", score: 5), link("a:1-100", "c:201-300", score: 5)],
-    [gene("v1", "g", "a:11-40")],
-  )
-  (first, target) = each((1, "c:201-300"), (0, "c:101-200"))  // The rival is left out, or both are.
-  expect_refusal(
-    "c:101-300 genes@v1",
-    Lapse { asking: [("side", "from")], items: [first, 1] },
-    "the block server sent the block from a:1-100 to {target}, but not for a:1-100",
-  )
-}
-
-test "a block into the figure that's only sent for a gene is an error, as its genes were missed" {
-  Peers.set(
-    [link("a:1-100", "c:101-200"), link("a:101-200", "c:201-300")],
-    [gene("v1", "found", "a:91-110"), gene("v1", "missed", "a:151-160")],
-  )
-  expect_refusal(
-    "c:101-300 genes@v1",
-    Lapse { asking: [("side", "to")], items: [1] },
-    "the block server sent the block from a:101-200 to c:201-300, but not for c:101-300",
-  )
-}
-
-test "a rival outside the figure that's sent for one gene and not for another is an error" {
-  Peers.set(
-    [link("a:1-10", "c:1-10"), link("a:91-100", "c:11-20"), link("a:1-100", "d:1-100")],
-    [gene("v1", "left", "a:1-5"), gene("v1", "right", "a:96-100")],
-  )
-  (start, end) = each(("1", "10"), ("91", "100"))
-  expect_refusal(
-    "c:1-20 genes@v1",
-    Lapse { asking: [("side", "from"), ("start", start)], items: [1] },
-    "the block server sent the block from a:1-100 to d:1-100, but not for a:{start}-{end}",
-  )
-}
-
-test "an answer for a region with no features is checked too" {
-  Peers.set([link("a:1-10", "c:1-10"), link("s:1-10", "c:11-20")], [gene("v1", "g", "a:1-5")])
-  expect_refusal(
-    "c:1-20 genes@v1",
-    Lapse { asking: [("side", "from"), ("sequence", "s")], items: [0] },
-    "the block server sent the block from s:1-10 to c:11-20, but not for s:1-10",
-  )
-}
-
-test "a rival that's sent for one track and not for another is an error" {
-  genes = [gene("v1", "g", "a:1-5"), Gene { ..gene("v1", "r", "a:1-5"), track: "repeats" }]
-  Peers.set([link("a:1-10", "c:1-10"), link("a:1-10", "d:1-10")], genes)
-  (after, source) = each((0, "repeats@v1"), (1, "genes@v1"))
-  expect_refusal(
-    "c:1-20 repeats@v1 genes@v2 genes@v1",
-    Lapse { asking: [("side", "from")], after, items: [1] },
-    "the block server sent the block from a:1-10 to d:1-10, but not for a:1-10",
-    source,
-  )
-}
-
-test "a rival that one track lacks is noticed among many tracks, wherever it comes" {
-  genes = [gene("v1", "g", "a:1-50"), Gene { ..gene("v1", "r", "a:1-45"), track: "repeats" }]
-  Peers.set([link("a:1-10", "c:1-10"), link("a:41-50", "d:1-10")], genes)
-  var sources = List.filled_by(40, i => "empty{i}@v{1 + i % 2 * 2}")
-  sources.insert(each(0, 40), "genes@v1")
-  sources.insert(each(0, 15, 21, 41), "repeats@v1")
-  expect_refusal(
-    "c:1-20 {sources.join(" ")}",
-    Lapse { asking: [("side", "from"), ("end", "45")], items: [1] },
-    "the block server sent the block from a:41-50 to d:1-10, but not for a:1-45",
-    "repeats@v1",
-  )
-}
-
-test "a feature that's sent for one of its regions and not for another is an error" {
-  Peers.set([link("a:1-10", "c:1-10"), link("a:91-100", "c:11-20")], [gene("v1", "g", "a:1-100")])
-  expect_refusal(
-    "c:1-20 genes@v1",
-    Lapse { asking: [("track", "genes"), ("end", "100")], items: [0] },
-    "the feature server sent the feature g, but not for a:91-100",
-  )
-}
-
-test "a track that's named twice doesn't contradict itself" {
-  Peers.set([], [gene("v2", "g", "b:1-5")])
-  Peers.set_lapse(Lapse { asking: [("track", "genes")], after: 1, items: [0] })
-  with_servers(() => {
-    run = run_command("-e v2 b:1-10 genes@v2 genes@v2")
-    expect run.exit_code == 0 and run.stdout.count("genes@v2: 1 feature") == 2
   })
 }
 
