@@ -5,6 +5,7 @@
 
 The command gets their addresses in FEATURES_URL and BLOCKS_URL, and they stop when it ends.
 """
+import contextlib
 import functools
 import http.server
 import json
@@ -56,8 +57,8 @@ def block_finder(path):
     return find
 
 
-def serve(route, find, on_page=lambda items: None):
-    """Starts a server, and returns its address. `on_page` is given the items of each page."""
+@contextlib.contextmanager
+def serve(route, find, on_page):
     find_once = functools.lru_cache(16)(lambda pairs: find(dict(pairs)))
 
     class Handler(http.server.BaseHTTPRequestHandler):
@@ -85,17 +86,25 @@ def serve(route, find, on_page=lambda items: None):
         def log_message(self, *_):
             pass
 
-    server = http.server.ThreadingHTTPServer(("127.0.0.1", 0), Handler)
-    threading.Thread(target=server.serve_forever, daemon=True).start()
-    return f"http://127.0.0.1:{server.server_port}"
+    with http.server.ThreadingHTTPServer(("127.0.0.1", 0), Handler) as server:
+        threading.Thread(target=lambda: server.serve_forever(poll_interval=0.01), daemon=True).start()
+        try:
+            yield f"http://127.0.0.1:{server.server_port}"
+        finally:
+            server.shutdown()
+
+
+@contextlib.contextmanager
+def serving(features, blocks, on_page=lambda items: None):
+    """Runs both servers, and gives the settings that lead to them. `on_page` gets each page's items."""
+    with serve("/features", feature_finder(features), on_page) as features_url:
+        with serve("/blocks", block_finder(blocks), on_page) as blocks_url:
+            yield {"FEATURES_URL": features_url, "BLOCKS_URL": blocks_url}
 
 
 if __name__ == "__main__":
     if len(sys.argv) < 4:
         sys.exit(__doc__)
     features, blocks, *command = sys.argv[1:]
-    addresses = {
-        "FEATURES_URL": serve("/features", feature_finder(features)),
-        "BLOCKS_URL": serve("/blocks", block_finder(blocks)),
-    }
-    sys.exit(subprocess.run(command, env={**os.environ, **addresses}).returncode)
+    with serving(features, blocks) as addresses:
+        sys.exit(subprocess.run(command, env={**os.environ, **addresses}).returncode)

@@ -3,28 +3,14 @@
 # So this draws large worlds of many shapes, counts those things, and expects each to cost about as
 # much as it does in a plain world. A seed may be given, to draw other worlds.
 import itertools
-import os
-import pathlib
 import random
-import resource
-import runpy
-import subprocess
 import sys
 
-servers = runpy.run_path(pathlib.Path(__file__).resolve().parent.parent / "demo/servers.py")
+from harness import SHORTEST, block, feature, run
 
 ALLOWED = 4
 ITEMS_PER_CALL = 50  # A call costs about as much as this many items do.
-SHORTEST = 0.1  # A run that's quicker than this many seconds is mostly noise.
 SIZE = 10  # the length of a short block
-
-
-def block(start, length, target, landing, score):
-    return "v1", "a", start + 1, start + length, "v2", target, landing + 1, landing + length, "+", score
-
-
-def feature(name, start, length):
-    return "a", start, start + length, name, 0, "+", "v1", "genes"
 
 
 def spans(shape, count, length):
@@ -37,18 +23,18 @@ def spans(shape, count, length):
 
 def rival(kind, i, start, length):
     """A worse block. Where no short one covers them, "level" rivals tie and the others don't."""
-    return {"ranked": block(start, length, f"x{i}", 0, -i),
-            "level": block(start, length, f"x{i}", 0, 5),
-            "agreeing": block(start, length, "x", start, 5)}[kind]
+    return {"ranked": block(("a", start), (f"x{i}", 0), length, score=-i),
+            "level": block(("a", start), (f"x{i}", 0), length, score=5),
+            "agreeing": block(("a", start), ("x", start), length, score=5)}[kind]
 
 
 def world(n, step, max_gap, rivals, rival_shape, genes, gene_shape, rival_kind="ranked", hole=None):
     """`n` short blocks that start `step` bases apart fill b, apart from a hole, and beat long rivals."""
     length = n * step
-    blocks = [block(i * step, SIZE, "b", i * SIZE, 900) for i in range(n) if i != hole]
+    blocks = [block(("a", i * step), ("b", i * SIZE), SIZE, score=900) for i in range(n) if i != hole]
     blocks += [rival(rival_kind, i, *span) for i, span in enumerate(spans(rival_shape, rivals, length))]
     places = [(i * step, SIZE) for i in range(n)] if genes == "short" else spans(gene_shape, genes, length)
-    features = [feature(f"g{i}", *place) for i, place in enumerate(places)]
+    features = [feature("a", *place, name=f"g{i}") for i, place in enumerate(places)]
     options = [] if max_gap is None else ["--max-gap", str(max_gap)]
     return blocks, features, [*options, f"b:1-{n * SIZE}", "genes@v1"]
 
@@ -72,19 +58,8 @@ def recipes(rng):
 
 def cost(blocks, features, arguments):
     """Returns the program's processor time, and how much was sent to it and printed by it."""
-    for name, rows in ("blocks.tsv", blocks), ("features.bed", features):
-        pathlib.Path(name).write_text("".join("\t".join(map(str, row)) + "\n" for row in rows))
-    sent = []
-
-    def serve(route, find):
-        return servers["serve"](route, find, on_page=lambda items: sent.append(ITEMS_PER_CALL + len(items)))
-
-    addresses = {"FEATURES_URL": serve("/features", servers["feature_finder"]("features.bed")),
-                 "BLOCKS_URL": serve("/blocks", servers["block_finder"]("blocks.tsv"))}
-    before = resource.getrusage(resource.RUSAGE_CHILDREN).ru_utime
-    run = subprocess.run([os.environ["PROGRAM"], "--edition", "v2", "--bed", *arguments],
-                         env={**os.environ, **addresses}, check=True, capture_output=True)
-    return resource.getrusage(resource.RUSAGE_CHILDREN).ru_utime - before, sum(sent) + run.stdout.count(b"\n")
+    result = run(blocks, features, ["--bed", *arguments])
+    return result.seconds, sum(ITEMS_PER_CALL + items for items in result.pages) + result.stdout.count("\n")
 
 
 def main():

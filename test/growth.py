@@ -1,34 +1,18 @@
 #!/usr/bin/env python3
 # Runs the built program on a world, and then on one that's 8 times as large. That should cost about
 # 8 times as much, and work that grows with the square of the input would cost 64 times as much.
-import os
-import pathlib
 import random
-import resource
-import subprocess
-import sys
+
+from harness import NO_GENES, SHORTEST, block, feature, run
 
 GROWTH, ALLOWED = 8, 24
-SHORTEST = 0.1  # A run that's quicker than this many seconds is mostly noise.
-
-
-def block(old, new, length, score=1):
-    (source, start), (target, landing) = old, new
-    return "v1", source, start + 1, start + length, "v2", target, landing + 1, landing + length, "+", score
-
-
-def feature(sequence, start, length, edition="v1", track="genes"):
-    return sequence, start, start + length, f"{sequence}_{start}", 0, "+", edition, track
-
-
-NO_GENES = [feature("elsewhere", 0, 1)]  # The server only knows a track that has a feature.
 
 
 # Each world is its blocks, its features and the command's arguments.
 
 def crowded_track(n):
     """Transposons all along a chromosome, so that thousands share each column."""
-    return [], [feature("b", i * 1000, 500, "v2") for i in range(n)], [f"b:1-{n * 1000}", "genes@v2"]
+    return [], [feature("b", i * 1000, 500, edition="v2") for i in range(n)], [f"b:1-{n * 1000}", "genes@v2"]
 
 
 def copies(n, score):
@@ -152,32 +136,16 @@ WORLDS = [
 ]
 
 
-def cost(blocks, features, arguments):
-    """Returns the program's processor time and its peak memory, without the servers'."""
-    for name, rows in ("blocks.tsv", blocks), ("features.bed", features):
-        pathlib.Path(name).write_text("".join("\t".join(map(str, row)) + "\n" for row in rows))
-    this = pathlib.Path(__file__).resolve()
-    servers = [sys.executable, this.parent.parent / "demo/servers.py", "features.bed", "blocks.tsv"]
-    meter = [sys.executable, this, os.environ["PROGRAM"], "--edition", "v2", *arguments]
-    seconds, memory = subprocess.run(servers + meter, check=True, stdout=subprocess.PIPE).stdout.split()
-    return max(float(seconds), SHORTEST), int(memory)
-
-
-def measure(command):
-    subprocess.run(command, check=True, stdout=subprocess.DEVNULL)
-    usage = resource.getrusage(resource.RUSAGE_CHILDREN)
-    print(usage.ru_utime, usage.ru_maxrss)
-
-
 def main():
     too_costly = []
     for world, n in WORLDS:
-        small, large = cost(*world(n)), cost(*world(n * GROWTH))
-        time, memory = large[0] / small[0], large[1] / small[1]
-        print(f"{world.__name__}: {time:.0f} times the time ({large[0]:.1f} s), {memory:.0f} times the memory")
+        small, large = run(*world(n)), run(*world(n * GROWTH))
+        time = max(large.seconds, SHORTEST) / max(small.seconds, SHORTEST)
+        memory = large.memory / small.memory
+        print(f"{world.__name__}: {time:.0f} times the time ({large.seconds:.1f} s), {memory:.0f} times the memory")
         if max(time, memory) > ALLOWED:
             too_costly.append(world.__name__)
     assert not too_costly, too_costly
 
 
-measure(sys.argv[1:]) if sys.argv[1:] else main()
+main()
