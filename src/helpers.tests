@@ -4,8 +4,9 @@ import ./arrivals { all_arrivals }
 import ./atlas { Atlas }
 import ./blocks { Block }
 import ./carried { Carried }
+import ./conversion { Conversion }
 import ./genome { Feature, Region, Strand }
-import ./tracks { Conversion, Source, Track }
+import ./tracks { Source, Track }
 
 pub fn region(text: Str) -> Region { Region.read(text) else panic("not a region") }
 

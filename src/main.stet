@@ -4,13 +4,14 @@ import printf
 import settings
 import ./bed
 import ./block_server { BlockServer }
+import ./comparison { Contradiction }
 import ./feature_server { FeatureServer }
 import ./figure
 import ./genome { Position, Region }
 import ./report
 import ./scale { Width }
 import ./service { Service, ServiceError }
-import ./tracks { Contradiction, Servers, Source, Track, View }
+import ./tracks { Servers, Source, Track, View }
 
 // Draws gene tracks from different editions of a genome in one figure. REGION is counted from 1,
 // as in chr1:1001-2000. FEATURES_URL and BLOCKS_URL say where the two servers are.
@@ -49,11 +50,15 @@ fn connect() -> Servers {
 
 fn main() -> u8 {
   // Nothing is printed after a track has failed, and nothing is fetched once printing has begun.
-  claim before Console.print(_) { Servers.track never failed and tracks.compare(_) returned _ }
+  claim before Console.print(_) {
+    Servers.track never failed and comparison.compare(_) returned _
+  }
 
   claim never uses Stdout except [Console.print, Stdout.flush, cli.read, cli.report]
   claim before Servers.track(_, _, _, _) { Console.print never called }
-  claim if result == 0 { Servers.track never failed and tracks.compare never failed }
+  claim if result == 0 {
+    Servers.track never failed and comparison.compare never failed
+  }
 
   // Only a track's own answers have their features compared, so it mustn't be fetched again.
   claim before Servers.track(_, wanted, _, _) { Servers.track(source: wanted) never called }
@@ -83,7 +88,7 @@ fn main() -> u8 {
     gathered.push(track)
   }
 
-  tracks.compare(gathered) catch Contradiction(e) { return refuse(e.source, e.error) }
+  comparison.compare(gathered) catch Contradiction(e) { return refuse(e.source, e.error) }
 
   if options.bed {
     for track in gathered {

@@ -1,11 +1,12 @@
 // Gathers one track of the figure from the two servers.
-import ./answers { Answers, Omission, ask_about }
+import ./answers { Answers, ask_about }
 import ./arrivals { all_arrivals, are_arrivals, hold_origins }
 import ./block_server {
   BlockServer, Side, block_server_has, is_block_answer, was_always_sent, was_ever_sent,
 }
-import ./blocks { Block, Landing }
+import ./blocks { Block }
 import ./carried { Carried, are_block_answers, carry_all, group }
+import ./conversion { Conversion }
 import ./feature_server { FeatureServer, feature_server_has, is_feature_answer }
 import ./genome { Feature, Position, Region, shown }
 import ./search
@@ -28,25 +29,6 @@ pub Source is FromText {
     (track, some(edition)) = text.cut_last('@') else return none
     if track.is_empty() or edition.is_empty() { none } else { Source { track, edition } }
   }
-}
-
-// The regions of another edition that were searched, the blocks that lead into the view, those that
-// start from around the searched regions, and where the bases that they map land.
-pub data Conversion {
-  searched: List<Region>,
-  into_view: Answers<Block>,
-  from_old: Answers<Block>,
-  landings: List<Landing>,
-}
-
-spec fn Conversion.was_sent(self, block: Block) -> Bool {
-  (any answer in @into_view.items { answer.has(block) })
-    or any answer in @from_old.items { answer.has(block) }
-}
-
-// The block is in all of these answers that it belongs in.
-spec fn Conversion.has_everywhere(self, block: Block) -> Bool {
-  @into_view.has_everywhere(block, block.target) and @from_old.has_everywhere(block, block.source)
 }
 
 // A track of the figure's own edition has no conversion.
@@ -194,142 +176,6 @@ pub fn Servers.track(self, source: Source, view: View, max_gap: Position) -> Tra
   }
 
   Track { source, conversion, features }
-}
-
-// One of this track's answers lacks a block that was sent for another track.
-pub data Contradiction { source: Source, error: ServiceError }
-
-// Tracks of one edition share their blocks, so fails if one was sent a block that another missed.
-pub fn compare(tracks: [Track]) {
-  claim succeeds == every track in tracks { lacks_nothing(track, tracks) }
-
-  for edition in Set.of(tracks.map(track => track.source.edition)) {
-    compare_edition(tracks, edition)
-  }
-}
-
-fn compare_edition(tracks: [Track], edition: Str) {
-  claim succeeds == every track in tracks {
-    if track.source.edition == edition { lacks_nothing(track, tracks) }
-  }
-
-  check_tracks(tracks, edition, blocks_of(tracks, edition))
-}
-
-// It's quicker to check this many tracks against every block than to sort out which they need.
-const few_tracks = 16
-
-// Fails if one of the edition's tracks lacks a known block that belongs in one of its answers. Each
-// half of the tracks gets only the blocks that it asked about, since one track may have been sent
-// far more than the rest.
-fn check_tracks(tracks: [Track], edition: Str, take known: List<Block>) {
-  claim succeeds == every track in tracks {
-    every block in known { track.keeps(block, edition) }
-  }
-
-  if tracks.size > few_tracks {
-    (left, right) = (tracks[..tracks.size / 2], tracks[tracks.size / 2..])
-    check_tracks(left, edition, asked_about(left, edition, known))
-    check_tracks(right, edition, asked_about(right, edition, known))
-    return
-  }
-
-  all_known = [known]
-  for track in tracks {
-    if track.source.edition == edition and track.conversion is some(conversion) {
-      conversion.check_against(all_known) catch ServiceError(error) {
-        fail Contradiction { source: track.source, error }
-      }
-    }
-  }
-}
-
-spec fn Track.keeps(self, block: Block, edition: Str) -> Bool {
-  if @source.edition == edition and @conversion is some(conversion) {
-    conversion.has_everywhere(block)
-  }
-}
-
-// Returns the blocks that belong in some answer for one of the edition's tracks.
-fn asked_about(tracks: [Track], edition: Str, blocks: [Block]) -> List<Block> {
-  claim every block in result { blocks.has(block) }
-  claim every block in blocks {
-    result.has(block) or every track in tracks { track.keeps(block, edition) }
-  }
-
-  var targets = List<Region>(), sources = List<Region>()
-  for at, track in tracks {
-    invariant every done in tracks[..at] {
-      if done.source.edition == edition and done.conversion is some(conversion) {
-        (every region in conversion.into_view.regions { targets.has(region) })
-          and every region in conversion.from_old.regions { sources.has(region) }
-      }
-    }
-
-    if track.source.edition == edition and track.conversion is some(conversion) {
-      targets.extend(conversion.into_view.regions)
-      sources.extend(conversion.from_old.regions)
-    }
-  }
-
-  (into, from) = (search.merge(targets, 0), search.merge(sources, 0))
-  blocks.filter(block => search.meets(into, block.target) or search.meets(from, block.source))
-}
-
-// Each block that was sent for a track of its edition is in all of its answers that it belongs in.
-spec fn lacks_nothing(track: Track, tracks: [Track]) -> Bool {
-  every block: Block {
-    if track.conversion is some(conversion) and was_sent_for(tracks, track.source.edition, block) {
-      conversion.has_everywhere(block)
-    }
-  }
-}
-
-spec fn was_sent_for(tracks: [Track], edition: Str, block: Block) -> Bool {
-  any track in tracks {
-    track.source.edition == edition
-      and track.conversion is some(conversion)
-      and conversion.was_sent(block)
-  }
-}
-
-// Returns each block that was sent for any of the edition's tracks, once.
-fn blocks_of(tracks: [Track], edition: Str) -> List<Block> {
-  claim every block: Block { result.has(block) == was_sent_for(tracks, edition, block) }
-
-  var blocks = Set<Block>()
-  for at, track in tracks {
-    invariant every block: Block {
-      blocks.has(block) == was_sent_for(tracks[..at], edition, block)
-    }
-
-    if track.source.edition == edition and track.conversion is some(conversion) {
-      blocks.extend(conversion.blocks())
-    }
-  }
-
-  blocks.into_list()
-}
-
-fn Conversion.blocks(self) -> List<Block> {
-  claim every block: Block { result.has(block) == @was_sent(block) }
-
-  @into_view.items.flat_map(answer => answer) + @from_old.items.flat_map(answer => answer)
-}
-
-// Fails if one of these answers lacks a known block that belongs in it.
-fn Conversion.check_against(self, known: [List<Block>]) {
-  claim succeeds == every blocks in known {
-    every block in blocks { @has_everywhere(block) }
-  }
-
-  omission = @into_view.find_omission(known, block => block.target)
-    else @from_old.find_omission(known, block => block.source)
-  if omission is some(Omission { item, region }) {
-    fail ServiceError(
-      "the block server sent the block from {item.source} to {item.target}, but not for {region}"
-    )
-  }
 }
 
 fn Servers.blocks_in(
