@@ -139,18 +139,7 @@ pub fn Servers.track(self, source: Source, view: View, max_gap: Position) -> Tra
   // regions share a question even if `max_gap` is small, or each could be sent a repeat's copies.
   groups = group(found, search.merge(searched, view.region.span.length()))
   from_old = @blocks_in(source, view, :from, groups.map(each => each.region))
-  prove every blocks: List<Block> {
-    if block_server_has(blocks) { hold_origins(from_old.regions, blocks, view.region) }
-  } by {
-    origins_are_asked_about(
-      view.region,
-      blocks,
-      into_view.items[0],
-      max_gap,
-      searched,
-      from_old.regions,
-    )
-  }
+  proof search_misses_nothing(view.region, into_view.items[0], max_gap, searched, from_old.regions)
 
   landings = all_arrivals(from_old, view.region)
   conversion = Conversion { searched, into_view, from_old, landings }
@@ -158,23 +147,6 @@ pub fn Servers.track(self, source: Source, view: View, max_gap: Position) -> Tra
   conversion.check_against(conversion.from_old.items)
 
   features = carry_all(groups, conversion.from_old)
-  prove every blocks: List<Block> {
-    if block_server_has(blocks) {
-      every feature: Feature {
-        belongs(feature, view.region, blocks, max_gap)
-          == any region in conversion.searched { feature.region.overlaps(region) }
-      }
-    }
-  } by {
-    search_finds_what_belongs(
-      view.region,
-      blocks,
-      conversion.into_view.items[0],
-      max_gap,
-      conversion.searched,
-    )
-  }
-
   Track { source, conversion, features }
 }
 
@@ -255,6 +227,46 @@ fn in_order(answers: [List<Feature>]) -> List<Feature> {
 
 // ## Lemmas
 
+// `answer` has the blocks into the view, and `asked` has the regions that blocks were then asked
+// for.
+proof fn search_misses_nothing(
+  view: Region,
+  answer: [Block],
+  max_gap: Position,
+  searched: [Region],
+  asked: [Region],
+) {
+  require is_search_for(searched, view, answer, max_gap)
+  require every region in searched {
+    any whole in asked { whole.contains(region) }
+  }
+
+  claim every blocks: List<Block> {
+    if is_block_answer(answer, blocks, :to, view) { hold_origins(asked, blocks, view) }
+  }
+
+  claim every blocks: List<Block> {
+    if is_block_answer(answer, blocks, :to, view) {
+      every feature: Feature {
+        belongs(feature, view, blocks, max_gap)
+          == any region in searched { feature.region.overlaps(region) }
+      }
+    }
+  } by {
+    search_finds_what_belongs(view, blocks, answer, max_gap, searched)
+  }
+}
+
+// The regions hold just the bases that are wanted, going by these blocks.
+spec fn is_search_for(regions: [Region], view: Region, blocks: [Block], max_gap: Int) -> Bool {
+  every sequence: Text {
+    every base: Int {
+      search.holds(regions, sequence, base)
+        == search.is_wanted(view, blocks, max_gap, sequence, base)
+    }
+  }
+}
+
 proof fn search_finds_what_belongs(
   view: Region,
   blocks: [Block],
@@ -263,13 +275,7 @@ proof fn search_finds_what_belongs(
   searched: [Region],
 ) {
   require is_block_answer(answer, blocks, :to, view)
-  require every sequence: Text {
-    every base: Int {
-      search.holds(searched, sequence, base)
-        == search.is_wanted(view, answer, max_gap, sequence, base)
-    }
-  }
-
+  require is_search_for(searched, view, answer, max_gap)
   claim every feature: Feature {
     belongs(feature, view, blocks, max_gap)
       == any region in searched { feature.region.overlaps(region) }
@@ -301,27 +307,4 @@ proof fn search_finds_what_belongs(
       }
     }
   }
-}
-
-proof fn origins_are_asked_about(
-  view: Region,
-  blocks: [Block],
-  answer: [Block],
-  max_gap: Position,
-  searched: [Region],
-  asked: [Region],
-) {
-  require is_block_answer(answer, blocks, :to, view)
-  require every sequence: Text {
-    every base: Int {
-      search.holds(searched, sequence, base)
-        == search.is_wanted(view, answer, max_gap, sequence, base)
-    }
-  }
-
-  require every region in searched {
-    any whole in asked { whole.contains(region) }
-  }
-
-  claim hold_origins(asked, blocks, view)
 }
