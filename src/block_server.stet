@@ -67,7 +67,7 @@ pub spec fn block_server_has(blocks: [Block]) -> Bool {
 
 pub spec fn is_block_answer(answer: [Block], blocks: [Block], side: Side, region: Region) -> Bool {
   every block: Block {
-    answer.has(block) == (blocks.has(block) and meets(block, side, region))
+    answer.has(block) == (blocks.has(block) and belongs_in_answer(block, side, region))
   }
 }
 
@@ -78,11 +78,11 @@ pub spec fn was_ever_sent(block: Block) -> Bool {
 // The block was in each answer so far that it belongs in.
 pub spec fn was_always_sent(block: Block) -> Bool {
   every BlockServer.blocks(_, _, _, side, region) returned answer {
-    if meets(block, side, region) { answer.has(block) }
+    if belongs_in_answer(block, side, region) { answer.has(block) }
   }
 }
 
-pub spec fn meets(block: Block, side: Side, region: Region) -> Bool {
+pub spec fn belongs_in_answer(block: Block, side: Side, region: Region) -> Bool {
   match side {
     :from => block.source.overlaps(region)
     :to => block.target.overlaps(region)

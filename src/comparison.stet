@@ -108,5 +108,8 @@ fn relevant_to(tracks: [Converted], blocks: [Block]) -> List<Block> {
 
   targets = search.merge(tracks.flat_map(track => track.conversion.into_view.regions), 0)
   sources = search.merge(tracks.flat_map(track => track.conversion.from_old.regions), 0)
-  blocks.filter(block => search.meets(targets, block.target) or search.meets(sources, block.source))
+  blocks.filter(
+    block => search.any_overlaps(targets, block.target)
+      or search.any_overlaps(sources, block.source)
+  )
 }

@@ -151,7 +151,7 @@ fn place(text: Str) -> Place {
 
 fn number(text: Str) -> Int { text.to_int() else panic("not a number") }
 
-fn Place.meets(self, sequence: Str, first: Int, last: Int) -> Bool {
+fn Place.overlaps(self, sequence: Str, first: Int, last: Int) -> Bool {
   @sequence == sequence and @first <= last and first <= @last
 }
 
@@ -161,7 +161,7 @@ fn features(genes: [Gene], query: Map<Text, Text>) -> List<Text>? {
   found = genes.filter(each => {
     each.track == query["track"]
       and each.edition == query["edition"]
-      and each.place.meets(query["sequence"], number(query["start"]) + 1, number(query["end"]))
+      and each.place.overlaps(query["sequence"], number(query["start"]) + 1, number(query["end"]))
   })
 
   found.map(each => {
@@ -180,7 +180,7 @@ fn blocks(links: [Link], new_edition: Str, query: Map<Text, Text>) -> List<Text>
   found = links.filter(each => {
     side = if query["side"] == "from" { each.from } else { each.to }
     each.edition == query["from"]
-      and side.meets(query["sequence"], number(query["start"]), number(query["end"]))
+      and side.overlaps(query["sequence"], number(query["start"]), number(query["end"]))
   })
 
   found.map(each => {

@@ -98,26 +98,27 @@ pub spec fn is_merger(merged: [Region], regions: [Region], max_gap: Int) -> Bool
     })
     and every whole in merged {
       every base in whole.span.start..whole.span.end {
-        is_bridged(regions, max_gap, whole.sequence, base)
+        is_in_or_between(regions, max_gap, whole.sequence, base)
       }
     }
 }
 
 // The base is in one of the regions, or in a gap of up to `max_gap` bases between two of them.
-spec fn is_bridged(regions: [Region], max_gap: Int, sequence: Str, base: Int) -> Bool {
+spec fn is_in_or_between(regions: [Region], max_gap: Int, sequence: Str, base: Int) -> Bool {
   any left in regions {
-    any right in regions { bridge(left, right, max_gap, sequence, base) }
+    any right in regions { pair_spans(left, right, max_gap, sequence, base) }
   }
 }
 
-spec fn bridge(left: Region, right: Region, max_gap: Int, sequence: Str, base: Int) -> Bool {
+// The base is between the start of one region and the end of another that's near enough.
+spec fn pair_spans(left: Region, right: Region, max_gap: Int, sequence: Str, base: Int) -> Bool {
   left.sequence == sequence
     and right.sequence == sequence
     and left.span.start <= base < right.span.end
     and right.span.start - left.span.end <= max_gap
 }
 
-// Joins the regions that are at most `max_gap` bases apart, and returns them in order.
+// Merges the regions that are at most `max_gap` bases apart, and returns them in order.
 pub fn merge(regions: [Region], max_gap: Position) -> List<Region> {
   claim is_merger(result, regions, max_gap)
 
@@ -131,7 +132,7 @@ pub fn merge(regions: [Region], max_gap: Position) -> List<Region> {
     invariant are_apart(merged, max_gap)
     invariant every whole in merged {
       every base in whole.span.start..whole.span.end {
-        is_bridged(regions, max_gap, whole.sequence, base)
+        is_in_or_between(regions, max_gap, whole.sequence, base)
       }
     }
 
@@ -178,7 +179,7 @@ pub fn overlapping(regions: [Region], place: Region) -> (Int, Int) {
 }
 
 // Whether any of the regions overlaps `place`. They must be in order and apart.
-pub fn meets(regions: [Region], place: Region) -> Bool {
+pub fn any_overlaps(regions: [Region], place: Region) -> Bool {
   claim if are_apart(regions, 0) {
     result == any region in regions { region.overlaps(place) }
   }
@@ -215,7 +216,7 @@ proof fn merged_is_wanted(
   } by {
     prove every left in origins {
       every right in origins {
-        if bridge(left, right, max_gap, sequence, base) {
+        if pair_spans(left, right, max_gap, sequence, base) {
           if left.span.end <= base < right.span.start {
             reaches(view, blocks, sequence, left.span.end - 1)
               and reaches(view, blocks, sequence, right.span.start)

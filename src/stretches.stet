@@ -62,7 +62,7 @@ pub fn settle(sequence: Sequence, span: Span, blocks: [Block], wanted: [Region])
   nearby = still_in_play(sequence, span, blocks, wanted)
   if nearby.all(block => block.source.span.contains(span)) {
     whole = Stretch { span, moves: Set.of(nearby.map(block => block.move())) }
-    proof only_contenders_matter(whole, blocks, nearby, sequence, span, wanted)
+    proof stand_ins_settle_alike(whole, blocks, nearby, sequence, span, wanted)
     return [whole]
   }
 
@@ -70,15 +70,15 @@ pub fn settle(sequence: Sequence, span: Span, blocks: [Block], wanted: [Region])
   left = settle(sequence, Span { start: span.start, end: middle }, nearby, wanted)
   right = settle(sequence, Span { start: middle, end: span.end }, nearby, wanted)
   prove every stretch in left { is_settled(stretch, blocks, sequence, wanted) } by {
-    only_contenders_matter(stretch, blocks, nearby, sequence, span, wanted)
+    stand_ins_settle_alike(stretch, blocks, nearby, sequence, span, wanted)
   }
 
   prove every stretch in right { is_settled(stretch, blocks, sequence, wanted) } by {
-    only_contenders_matter(stretch, blocks, nearby, sequence, span, wanted)
+    stand_ins_settle_alike(stretch, blocks, nearby, sequence, span, wanted)
   }
 
   proof seam_can_close(left[left.size - 1], right[0], blocks, sequence, wanted)
-  join(left, right)
+  close_seam(left, right)
 }
 
 // Returns the contenders that have a say in the span's wanted bases, in the same order. Those that
@@ -237,7 +237,7 @@ proof fn seam_can_close(
   }
 }
 
-proof fn only_contenders_matter(
+proof fn stand_ins_settle_alike(
   stretch: Stretch,
   blocks: [Block],
   nearby: [Block],
@@ -250,14 +250,14 @@ proof fn only_contenders_matter(
   claim is_settled(stretch, blocks, sequence, wanted)
 }
 
-// Closes the seam if the moves are the same on both sides, so that a feature isn't called split
-// just because of where a block or a half ended.
-fn join(take left: List<Stretch>, take right: List<Stretch>) -> List<Stretch> {
-  var joined = left, rest = right
-  edit last = joined[joined.size - 1]
+// Puts two halves together. The stretches at the seam become one if their moves are the same, so
+// that a feature isn't called split just because of where a block or a half ended.
+fn close_seam(take left: List<Stretch>, take right: List<Stretch>) -> List<Stretch> {
+  var all = left, rest = right
+  edit last = all[all.size - 1]
   if last.moves == rest[0].moves {
     last.span = Span { start: last.span.start, end: rest.remove(0).span.end }
   }
 
-  joined + rest
+  all + rest
 }
