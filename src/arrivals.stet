@@ -3,9 +3,9 @@
 import ./answers { Answers }
 import ./blocks { Block, Landing }
 import ./carried { are_block_answers }
+import ./contenders { are_contenders, is_beaten, is_best, unbeaten }
 import ./genome { Position, Region, Span }
 import ./search
-import ./stretches { are_contenders, contenders, is_beaten, is_best }
 
 // A base of the figure's edition, and which way round an old base gets there.
 pub data Spot { sequence: Text, base: Int, is_flipped: Bool }
@@ -84,7 +84,7 @@ fn arrivals(region: Region, blocks: [Block], view: Region) -> List<Landing> {
     }
   }
 
-  nearby = contenders(region.sequence, region.span, blocks)
+  nearby = unbeaten(region.sequence, region.span, blocks)
   kept = thin_out(nearby, region)
   proof judged_alike_without_the_rest(kept, nearby, blocks, region)
   if not kept.any(block => block.target.overlaps(view)) { return [] }

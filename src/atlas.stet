@@ -1,8 +1,9 @@
 // Carries features from one edition to another, piece by piece.
 import ./blocks { Block, Landing }
+import ./contenders { covers, is_best }
 import ./genome { Region, Span }
 import ./search
-import ./stretches { Stretch, are_best_moves, covers, is_best, is_settled, settle, tile }
+import ./stretches { Stretch, are_best_moves, is_settled, settle, tile }
 
 // What became of a piece. One that's unaligned or tied is unmapped.
 pub type Fate = mapped(Landing) | unaligned | tied(List<Landing>)
