@@ -1,9 +1,9 @@
 // Works out where an edition's mapped bases arrive in the view, whether or not a feature is on
-// them. An atlas would keep every destination of a tie, but here it's enough to know of two.
+// them. contenders.stet says how this differs from the work in stretches.stet, and why.
 import ./answers { Answers }
 import ./blocks { Block, Landing }
 import ./carried { are_block_answers }
-import ./contenders { are_contenders, is_beaten, is_best, unbeaten }
+import ./contenders { are_contenders, is_beaten, is_best, is_thinned, thin_out, unbeaten }
 import ./genome { Position, Region, Span }
 import ./search
 
@@ -76,7 +76,8 @@ pub fn all_arrivals(answers: Answers<Block>, view: Region) -> List<Landing> {
   landings
 }
 
-// Returns where the region's mapped bases land. Those that land outside the view may be left out.
+// Returns where the region's mapped bases land, by halving it until no block ends inside. Those
+// that land outside the view may be left out.
 fn arrivals(region: Region, blocks: [Block], view: Region) -> List<Landing> {
   claim every spot: Spot {
     if view.has(spot.sequence, spot.base) {
@@ -85,11 +86,11 @@ fn arrivals(region: Region, blocks: [Block], view: Region) -> List<Landing> {
   }
 
   nearby = unbeaten(region.sequence, region.span, blocks)
-  kept = thin_out(nearby, region)
-  proof judged_alike_without_the_rest(kept, nearby, blocks, region)
+  spec before = nearby
+  kept = thin_out(nearby, region.span, :two_moves)
+  proof judged_alike_without_the_rest(kept, before, blocks, region)
   if not kept.any(block => block.target.overlaps(view)) { return [] }
 
-  // Cutting at the middle one of the blocks' ends leaves half of them on each side.
   ends = ends_inside(region.span, kept).sorted()
   if ends.get(ends.size / 2) is some(middle) {
     left = Region { ..region, span: Span { ..region.span, end: middle } }
@@ -103,39 +104,6 @@ fn arrivals(region: Region, blocks: [Block], view: Region) -> List<Landing> {
   landing = winner.move().apply(region.span)
   proof winner_lands(kept, landing, region)
   [landing]
-}
-
-// Of the contenders that cover the whole region, keeps just the first, and one that disagrees with
-// it. Otherwise a repeat's many tied copies would be carried into every half.
-fn thin_out(nearby: [Block], region: Region) -> List<Block> {
-  claim is_thinned(result, nearby, region)
-  claim if (every block in result { block.source.contains(region) }) {
-    result.size <= 1 or (result.size == 2 and result[0].move() != result[1].move())
-  }
-
-  var kept = nearby.filter(block => not block.source.contains(region))
-  first = nearby.first_where(block => block.source.contains(region)) else return kept
-  rival =
-    nearby.first_where(block => block.source.contains(region) and block.move() != first.move())
-  prove if kept.size > 0 { not kept[0].source.contains(region) }
-  kept.push(first)
-  if rival is some(block) { kept.push(block) }
-  kept
-}
-
-// `kept` is some of the blocks. Each of the others covers the region, and so does a kept one that
-// agrees with it, or else two that disagree with each other.
-spec fn is_thinned(kept: [Block], blocks: [Block], region: Region) -> Bool {
-  (every block in kept { blocks.has(block) }) and every block in blocks {
-    kept.has(block)
-      or (block.source.contains(region) and any a in kept {
-        any b in kept {
-          a.source.contains(region)
-            and b.source.contains(region)
-            and (a.move() == block.move() or a.move() != b.move())
-        }
-      })
-  }
 }
 
 fn ends_inside(span: Span, blocks: [Block]) -> List<Position> {
@@ -169,7 +137,8 @@ proof fn judged_alike_without_the_rest(
 ) {
   require are_contenders(nearby, blocks, region.sequence, region.span)
   require every block in nearby { not is_beaten(block, nearby, region.sequence, region.span) }
-  require is_thinned(kept, nearby, region)
+  require every block in nearby { block.source.sequence == region.sequence }
+  require is_thinned(kept, nearby, region.span, :two_moves)
   claim judge_alike(kept, blocks, region)
 
   contenders_judge_alike(nearby, blocks, region)
@@ -195,7 +164,8 @@ proof fn two_of_a_tie_are_enough(
   spot: Spot,
 ) {
   require every block in nearby { not is_beaten(block, nearby, region.sequence, region.span) }
-  require is_thinned(kept, nearby, region), region.span.has(base)
+  require every block in nearby { block.source.sequence == region.sequence }
+  require is_thinned(kept, nearby, region.span, :two_moves), region.span.has(base)
   claim is_mapped(kept, region.sequence, base, spot)
     == is_mapped(nearby, region.sequence, base, spot)
 }

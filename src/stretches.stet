@@ -1,5 +1,6 @@
 // Settles the contest between overlapping blocks, by cutting a region into stretches whose bases
-// all have the same best moves.
+// all have the same best moves. contenders.stet says how this differs from the work in
+// arrivals.stet, and why.
 import ./blocks { Block, Move }
 import ./contenders { covers, is_best, stand_in, still_in_play }
 import ./genome { Region, Sequence, Span }

@@ -32,3 +32,10 @@ test "blocks that agree neither tie nor split, whether they repeat, overlap or t
   second = each(block("a:38-100", "b:38-100"), block("a:20-100", "b:20-100"))
   expect outline([block("a:1-37", "b:1-37"), second, second]) == [(1, 100, 1)]
 }
+
+test "a tie's moves don't take their order from a distant tie between the same moves" {
+  blocks = [block("a:1-10", "c:1-10"), block("a:1-100", "d:1-100"), block("a:11-100", "c:11-100")]
+  settled = settle("a", region("a:1-100").span, blocks, [region("a:1-5"), region("a:61-65")])
+  orders = settled.map(stretch => stretch.moves.keys().map(move => move.sequence[..]).join(" "))
+  expect orders.filter(order => not order.is_empty()) == ["c d", "d c"]
+}
