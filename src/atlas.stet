@@ -10,6 +10,20 @@ pub type Fate = mapped(Landing) | unaligned | tied(List<Landing>)
 
 pub data Piece { source: Span, fate: Fate }
 
+// Returns the bases of the view that the piece lands on, if there are any.
+pub fn Piece.visible_span(self, view: Region) -> Span? {
+  // A tied or unaligned piece is never visible, and a mapped one is visible just where it landed.
+  claim every base: Int {
+    (result is some(span) and span.has(base))
+      == (@fate is :mapped(landing)
+        and landing.region.has(view.sequence, base)
+        and view.span.has(base))
+  }
+
+  :mapped(landing) = @fate else return none
+  landing.region.intersection(view)
+}
+
 // Each piece starts where the one before it ends.
 pub spec fn are_in_a_row(pieces: [Piece]) -> Bool {
   every i in 1..pieces.size { pieces[i - 1].source.end == pieces[i].source.start }

@@ -1,8 +1,7 @@
 // Writes a track's mapped pieces as BED, for a genome browser.
 import ./blocks { Landing }
 import ./carried { Carried }
-import ./chains { Chain, chains_of }
-import ./figure
+import ./chains { Chain, chains_of, label_of }
 import ./genome { Position, Strand, shown }
 import ./tracks { Track }
 
@@ -53,7 +52,7 @@ fn rows_of(carried: Carried, max_join: Position) -> List<Row> {
     invariant are_rows_for(rows, chains[..index], carried.feature.strand)
 
     landing = chain.landing() else continue
-    label = figure.label_of(carried.feature.id, chains, index)
+    label = label_of(carried.feature.id, chains, index)
     rows.push(Row {
       sequence: shown(landing.region.sequence),
       start: landing.region.span.start,

@@ -3,7 +3,7 @@
 import ./atlas { Piece, are_in_a_row }
 import ./blocks { Landing }
 import ./carried { Carried }
-import ./genome { Position, Region, Span }
+import ./genome { Position, Region, Span, shown }
 
 // What the figure and the list count as one piece. It's a piece by itself, or else mapped pieces
 // that joined, with the unaligned ones between them.
@@ -97,6 +97,15 @@ spec fn lands_on(pieces: [Piece], base: Int) -> Bool {
   any piece in pieces {
     piece.fate is :mapped(landing) and landing.region.span.has(base)
   }
+}
+
+// Whether any of the chain's own bases lands in the view. Those that it gained don't count.
+pub fn Chain.is_visible(self, view: Region) -> Bool {
+  claim result == any piece in @pieces {
+    piece.fate is :mapped(landing) and landing.region.overlaps(view)
+  }
+
+  @pieces.any(piece => piece.visible_span(view) is not none)
 }
 
 // What a join crosses. A lost stretch is in the old edition, and a gained one is in the new.
@@ -206,6 +215,14 @@ pub fn chains_of(carried: Carried, max_join: Position) -> List<Chain> {
   }
 
   chains
+}
+
+// What one of a feature's chains is called, as in G, G* or G[1/2].
+pub fn label_of(name: Str, chains: [Chain], index: Int) -> Text {
+  var label = shown(name)
+  if chains[index].is_joined() { label.add("*") }
+  if chains.size > 1 { label.add("[{index + 1}/{chains.size}]") }
+  label
 }
 
 // Returns the index of the later piece that this one joins.

@@ -2,8 +2,8 @@
 import unicode
 import ./atlas { Piece }
 import ./blocks { Landing }
-import ./chains { Chain, chains_of }
-import ./genome { Position, Region, Span, Strand, shown }
+import ./chains { Chain, chains_of, label_of }
+import ./genome { Position, Region, Span, Strand }
 import ./scale { Scale, Width }
 import ./tracks { Track, View }
 
@@ -111,29 +111,6 @@ spec fn is_in_column(landing: Landing, view: Region, scale: Scale, column: Int) 
   }
 }
 
-// Returns the bases of the view that the piece is drawn on, if it's drawn.
-pub fn drawn_span(piece: Piece, view: Region) -> Span? {
-  // A tied or unaligned piece is never drawn, and a mapped one is drawn just where it landed.
-  claim every base: Int {
-    (result is some(span) and span.has(base))
-      == (piece.fate is :mapped(landing)
-        and landing.region.has(view.sequence, base)
-        and view.span.has(base))
-  }
-
-  :mapped(landing) = piece.fate else return none
-  landing.region.intersection(view)
-}
-
-// Whether any of the chain's own bases lands in the view. Those that it gained don't count.
-pub fn is_drawn(chain: Chain, view: Region) -> Bool {
-  claim result == any piece in chain.pieces {
-    piece.fate is :mapped(landing) and landing.region.overlaps(view)
-  }
-
-  chain.pieces.any(piece => drawn_span(piece, view) is not none)
-}
-
 // Text that starts at a column of the page.
 data Placed { column: Int, text: Text }
 
@@ -150,21 +127,13 @@ fn bars_of(track: Track, view: Region, scale: Scale, max_join: Position) -> List
   for carried in track.features {
     chains = chains_of(carried, max_join)
     for index, chain in chains {
-      if not is_drawn(chain, view) { continue }
+      if not chain.is_visible(view) { continue }
       label = label_of(carried.feature.id, chains, index)
       bars.push(bar(chain, carried.feature.strand, label, view, scale))
     }
   }
 
   bars
-}
-
-// What one of a feature's chains is called, as in G, G* or G[1/2].
-pub fn label_of(name: Str, chains: [Chain], index: Int) -> Text {
-  var label = shown(name)
-  if chains[index].is_joined() { label.add("*") }
-  if chains.size > 1 { label.add("[{index + 1}/{chains.size}]") }
-  label
 }
 
 fn bar(chain: Chain, strand: Strand, take label: Text, view: Region, scale: Scale) -> Bar {
@@ -207,7 +176,7 @@ fn filled_columns(
 
   var cells = List.filled(last - first + 1, false)
   for piece in pieces {
-    seen = drawn_span(piece, view) else continue
+    seen = piece.visible_span(view) else continue
     (from, to) = (scale.column(seen.start), scale.column(seen.end - 1))
     prove every column: Int {
       if piece.fate is :mapped(landing) {

@@ -4,7 +4,6 @@ import ./atlas { Piece }
 import ./blocks { Landing }
 import ./carried { Carried }
 import ./chains { Chain, bases_in, chains_of, is_bridged }
-import ./figure
 import ./genome { Feature, Position, Region, Strand }
 import ./tracks { Track }
 
@@ -34,7 +33,7 @@ fn needs_listing(pieces: [Piece], view: Region) -> Bool {
   }
 
   [only] = pieces else return true
-  figure.drawn_span(only, view) is none
+  only.visible_span(view) is none
 }
 
 // How a feature came across.
@@ -172,7 +171,7 @@ fn outcome(piece: Piece, strand: Strand, view: Region) -> (Text, List<Text>) {
 
 fn joined_outcome(chain: Chain, feature: Feature, view: Region) -> (Text, List<Text>) {
   landing = chain.landing() else panic("a joined piece is mapped")
-  place = destination(landing, feature.strand, figure.is_drawn(chain, view))
+  place = destination(landing, feature.strand, chain.is_visible(view))
   gaps = chain.gaps()
   before = chain.source().length().with_commas()
   lost = bases_in(gaps, :lost).with_commas()
