@@ -17,8 +17,7 @@ spec fn is_field(text: Str) -> Bool {
   text.size > 0 and every byte in text.bytes { byte >= ' ' }
 }
 
-// The lines are safe to print as they are. Their only control characters are the tabs between
-// fields.
+// The only control characters in these lines are the tabs between fields.
 pub fn lines(track: Track, max_join: Position) -> List<Text> {
   // Whatever a server calls a feature, its line has exactly six fields.
   claim every line in result[1..] { line.bytes.parts('\t').size == 6 }
@@ -35,7 +34,7 @@ pub fn lines(track: Track, max_join: Position) -> List<Text> {
     }
   }
 
-  comment = shown("# {track.source}")
+  comment = "# {track.source}"
   var rows = track.features.flat_map(carried => rows_of(carried, max_join))
   rows.sort()
   [comment] + rows.map(row => row.line())

@@ -3,7 +3,7 @@ import unicode
 import ./atlas { Piece }
 import ./blocks { Landing }
 import ./chains { Chain, chains_of, label_of }
-import ./genome { Position, Region, Span, Strand }
+import ./genome { Position, Region, Span, Strand, shown }
 import ./scale { Scale, Width }
 import ./tracks { Track, View }
 
@@ -29,7 +29,7 @@ pub fn draw(view: View, tracks: [Track], width: Width, max_join: Position) -> Li
   (numbers, ticks) = scale.ruler()
   per_column = scale.bases_per_column.with_noun("base", "bases")
   var lines: List<Text> = [
-    "{view.region} in {view.edition}, {per_column} to a column",
+    "{view.region} in {shown(view.edition)}, {per_column} to a column",
     "",
     indent(numbers),
     indent(ticks),

@@ -44,8 +44,9 @@ pub fn Span.intersection(self, other: Span) -> Span? {
   Span.from_zero(max(@start, other.start), min(@end, other.end))
 }
 
-// How any name is printed. Do this before a table or a log line gets the name, as each has its own
-// way with control characters, and a table leaves some out.
+// Makes a name safe to print. Whatever puts a name into text calls this, and nothing cleans a line
+// afterward. A Region and a Source do so for their own names. Leaving it to a table or a log line
+// wouldn't do, as each has its own way with control characters, and a table leaves some out.
 pub fn shown(name: Str) -> Text { printf.replace_control_chars(name) }
 
 // The name of a chromosome or a scaffold.

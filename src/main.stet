@@ -1,6 +1,5 @@
 import cli
 import io
-import printf
 import settings
 import ./bed
 import ./block_server { BlockServer }
@@ -100,8 +99,7 @@ fn main() -> u8 {
       lines.append([""] + report.describe(track, view.region, options.join))
     }
 
-    // The names in these lines came from the servers.
-    for line in lines { Console.print(printf.replace_control_chars(line)) }
+    for line in lines { Console.print(line) }
   }
 
   // There's no warning about a figure that couldn't be written.

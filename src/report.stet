@@ -4,7 +4,7 @@ import ./atlas { Piece }
 import ./blocks { Landing }
 import ./carried { Carried }
 import ./chains { Chain, bases_in, chains_of, is_bridged }
-import ./genome { Feature, Position, Region, Strand }
+import ./genome { Feature, Position, Region, Strand, shown }
 import ./tracks { Track }
 
 pub fn describe(track: Track, view: Region, max_join: Position) -> List<Text> {
@@ -91,6 +91,7 @@ spec fn count_of(features: [Carried], max_join: Int, wanted: Verdict) -> Int {
   features.count(carried => verdict_for(carried.pieces, max_join) == wanted)
 }
 
+// Many long features can add up to more than an Int holds.
 data Totals { total: i128, mapped: i128, unmapped: i128 }
 
 // The total comes from the features as they were recorded, and the other two from their pieces.
@@ -124,8 +125,11 @@ spec fn mapped_bases(pieces: [Piece]) -> Int {
 fn balance(features: [Carried]) -> Text {
   Totals { total, mapped, unmapped } = add_up(features)
   noun = if total == 1 { "base" } else { "bases" }
-  "{"{total}".with_commas()} {noun} = {"{mapped}".with_commas()} mapped + {"{unmapped}".with_commas()} unmapped"
+  "{with_commas(total)} {noun} = {with_commas(mapped)} mapped + {with_commas(unmapped)} unmapped"
 }
+
+// An i128 has no `with_commas`, but its text does.
+fn with_commas(bases: i128) -> Text { "{bases}".with_commas() }
 
 // Returns the totals, unless every base is mapped.
 pub fn balance_if_unmapped(features: [Carried]) -> Text? {
@@ -152,7 +156,7 @@ fn listing(carried: Carried, view: Region, max_join: Position) -> List<Text> {
     for detail in details { rows.push(["", "", "", "  {detail}"]) }
   }
 
-  heading = "  {feature.id} {feature.region} ({feature.strand.sign}): {balance([carried])}"
+  heading = "  {shown(feature.id)} {feature.region} ({feature.strand.sign}): {balance([carried])}"
   body = unicode.format_table(rows, [:right, :left, :right])
   ["", heading] + body.lines().map(line => "    {line}")
 }
