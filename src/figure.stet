@@ -24,7 +24,7 @@ table glyph(strand: Strand) -> Str {
   :unknown  => "="
 }
 
-pub fn draw(view: View, tracks: [Track], width: Width, max_join: Position) -> List<Text> {
+pub fn draw(view: View, tracks: [read Track], width: Width, max_join: Position) -> List<Text> {
   scale = Scale(view.region.span, width)
   (numbers, ticks) = scale.ruler()
   per_column = scale.bases_per_column.with_noun("base", "bases")

@@ -72,16 +72,12 @@ fn main() -> u8 {
 
   view = View { edition: options.edition, region: options.region }
   max_gap = options.max_gap else view.region.span.length()
-  var gathered = List<Track>()
-  for source in options.sources {
-    invariant every Servers.track(_, fetched, _, _) returned _ {
-      any track in gathered { track.source == fetched }
-    }
 
-    if gathered.find_where(track => track.source == source) is some(at) {
-      gathered.push(gathered[at])
-      continue
-    }
+  // A track that's named twice is printed twice, and everything else is done for it once.
+  distinct = Set.of(options.sources)
+  var gathered = List<Track>()
+  for source in distinct {
+    invariant every Servers.track(_, fetched, _, _) returned _ { not _rest.has(fetched) }
 
     track = servers.track(source, view, max_gap) catch ServiceError(e) { return refuse(source, e) }
     gathered.push(track)
@@ -89,48 +85,55 @@ fn main() -> u8 {
 
   comparison.compare(gathered) catch Contradiction(e) { return refuse(e.source, e.error) }
 
-  if options.bed {
-    for track in gathered {
-      for line in bed.lines(track, options.join) { Console.print(line) }
-    }
-  } else {
-    var lines = figure.draw(view, gathered, options.width, options.join)
-    for track in gathered {
-      lines.append([""] + report.describe(track, view.region, options.join))
-    }
-
-    for line in lines { Console.print(line) }
-  }
+  named = options.sources.map(source => track_of(gathered, source))
+  if options.bed { print_bed(named, options) } else { print_figure(named, view, options) }
 
   // There's no warning about a figure that couldn't be written.
   if Stdout.flush() is :done {
-    warn_of_empty(gathered)
-    if options.bed { note_unmapped(gathered) }
+    for track in gathered { warn_if_empty(track) }
+    if options.bed {
+      for track in gathered { note_if_unmapped(track) }
+    }
   }
 
   0
 }
 
-// A name that's spelled another way on a server looks the same as a region with no features.
-fn warn_of_empty(tracks: [Track]) {
-  empty = tracks.filter_map(track => if track.features.is_empty() { track.source } else { none })
-  for source in Set.of(empty) {
-    io.print_error(
-      "twomaps: warning: {source} has no features here; check that track and sequence names match exactly"
-    )
+fn track_of(tracks: [Track], source: Source) -> read Track {
+  from tracks
+
+  tracks.first_where(track => track.source == source) else panic("each source was gathered")
+}
+
+fn print_bed(tracks: [read Track], options: Options) {
+  for track in tracks {
+    for line in bed.lines(track, options.join) { Console.print(line) }
   }
 }
 
-// BED has no line for an unmapped base, so without this a dropped or tied gene would just vanish.
-fn note_unmapped(tracks: [Track]) {
-  var seen = Set<Source>()
+fn print_figure(tracks: [read Track], view: View, options: Options) {
+  var lines = figure.draw(view, tracks, options.width, options.join)
   for track in tracks {
-    if not seen.add(track.source) { continue }
-    totals = report.balance_if_unmapped(track.features) else continue
-    io.print_error(
-      "twomaps: note: {track.source} has {totals}; run without --bed to list the unmapped ones"
-    )
+    lines.append([""] + report.describe(track, view.region, options.join))
   }
+
+  for line in lines { Console.print(line) }
+}
+
+// A name that's spelled another way on a server looks the same as a region with no features.
+fn warn_if_empty(track: Track) {
+  if not track.features.is_empty() { return }
+  io.print_error(
+    "twomaps: warning: {track.source} has no features here; check that track and sequence names match exactly"
+  )
+}
+
+// BED has no line for an unmapped base, so without this a dropped or tied gene would just vanish.
+fn note_if_unmapped(track: Track) {
+  totals = report.balance_if_unmapped(track.features) else return
+  io.print_error(
+    "twomaps: note: {track.source} has {totals}; run without --bed to list the unmapped ones"
+  )
 }
 
 fn refuse(source: Source, error: ServiceError) -> u8 {
