@@ -2,9 +2,11 @@
 import error
 import json { Json }
 import web
-import ./patience
+import ./refusal_timer { RefusalTimer }
+import ./retries { RateLimited }
 
-pub type Service { name: LogLine, api: web.Client }
+// `name` is what errors call the server.
+pub type Service { name: LogLine, api: web.Client, timer: RefusalTimer }
 
 // The server didn't answer, or its answer can't be trusted.
 pub data ServiceError { reason: LogLine }
@@ -12,7 +14,7 @@ pub data ServiceError { reason: LogLine }
 pub fn ServiceError.new(take reason: LogLine) -> ServiceError { ServiceError { reason } }
 
 pub fn Service.new(take name: LogLine, url: Url) -> Service {
-  Service { name, api: web.Client { site: web.site(url), timeout: 30s } }
+  Service { name, api: web.Client { site: web.site(url), timeout: 30s }, timer: RefusalTimer() }
 }
 
 data Page<T> { items: List<T>, next: Text? }
@@ -61,9 +63,8 @@ fn Service.page<T: Json + Owned>(self, path: Url) -> Page<T> {
     allow_close_delimited: true,
   }
 
-  sent = patience.send(@name.unquoted(), copy @api, path, call)
-  if sent.status() == 429 {
-    fail ServiceError("{@name} responded with 429, and the wait would be over {patience.limit}")
+  sent = retries.send(copy @api, @timer, path, call) catch RateLimited { limit } {
+    fail ServiceError("{@name} responded with 429, and the wait would be over {limit}")
   }
 
   {
