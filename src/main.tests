@@ -94,6 +94,44 @@ test "blocks that agree don't tie, and a flipped block is shown just where it wi
   expect row_of(run_with_rivals(links, [middle_gene()])) == "-------xx-"
 }
 
+fn every_order(links: List<Link>) -> List<List<Link>> {
+  if links.size <= 1 { return [links] }
+  var orders = List<List<Link>>()
+  for at, first in links {
+    for rest in every_order(links[..at] + links[at + 1..]) { orders.push([first] + rest) }
+  }
+
+  orders
+}
+
+// Returns the row of blocks, which has a column for each base.
+fn row_in_every_order(rivals: List<Link>) -> Text {
+  var runs = List<CommandResult>()
+  with_servers(() => {
+    for links in every_order([main_link()] + rivals) {
+      Peers.set(links, [gene("v1", "G", "a:1-10")])
+      runs.push(run_command("--edition v2 -w 100 c:1-100 genes@v1"))
+    }
+  })
+
+  expect runs[0].exit_code == 0 and runs.all(run => run == runs[0])
+  row_of(runs[0])
+}
+
+test "ties that overlap leave one blank, in whatever order the blocks come" {
+  rivals = [link("a:21-60", "d:1-40", score: 900), link("a:41-80", "e:1-40", score: 900)]
+  expect row_in_every_order(rivals) == "-".repeat(20) + " ".repeat(60) + "-".repeat(20)
+}
+
+test "a short tie is found among blocks that agree, in whatever order they come" {
+  rivals = [
+    link("a:21-60", "c:21-60", score: 900),
+    link("a:41-80", "c:41-80", score: 900),
+    link("a:51-55", "d:1-5", score: 900),
+  ]
+  expect row_in_every_order(rivals) == "-".repeat(50) + " ".repeat(5) + "-".repeat(45)
+}
+
 // ## Tracks with no features
 
 test "a sequence that's spelled another way gets one warning, and the same figure" {
@@ -169,6 +207,9 @@ test "a wrong argument is named" {
     ("--edition v2 --max-gap 9007199254740992 b:1-100 genes@v1", "--max-gap"),
     ("--edition v2 b:100-1 genes@v1", "REGION"),
     ("--edition '' b:1-100 genes@v1", "--edition"),
+    ("--edition v2 c:1-1000000", "TRACK@EDITION"),
+    ("--edition v2 c:1-1000000 genes@", "TRACK@EDITION"),
+    ("--edition v2 c:1-9007199254740992 genes@v1", "REGION"),
   )
   with_servers(() => {
     run = run_command(arguments)
@@ -178,6 +219,7 @@ test "a wrong argument is named" {
 
 test "with a command line that's right, it's a missing setting that's named" {
   arguments = each(
+    "--edition v2 c:1-1000000 genes@v1",
     "--edition v2 --join 0 chr1:1-100 genes@v1",
     "--edition v2 --join 9007199254740991 chr1:1-100 genes@v1",
     "--edition v2 --bed chr1:1-100 genes@v1",
