@@ -3,7 +3,7 @@
 import ./answers { Answers }
 import ./blocks { Block, Landing }
 import ./carried { are_block_answers }
-import ./contenders { are_contenders, is_beaten, is_best, is_thinned, thin_out, unbeaten }
+import ./contenders { are_contenders, are_untied, could_win, is_beaten, is_best, unbeaten }
 import ./genome { Position, Region, Span }
 import ./search
 
@@ -87,7 +87,7 @@ fn arrivals(region: Region, blocks: [Block], view: Region) -> List<Landing> {
 
   nearby = unbeaten(region.sequence, region.span, blocks)
   spec before = nearby
-  kept = thin_out(nearby, region.span, :two_moves)
+  kept = could_win(nearby, region.span)
   proof judged_alike_without_the_rest(kept, before, blocks, region)
   if not kept.any(block => block.target.overlaps(view)) { return [] }
 
@@ -98,10 +98,9 @@ fn arrivals(region: Region, blocks: [Block], view: Region) -> List<Landing> {
     return arrivals(left, kept, view) + arrivals(right, kept, view)
   }
 
-  // No block ends inside the region, so one that's alone wins all of it, and two are a tie.
+  // No block ends inside the region, so those that are left agree, and win all of it.
   prove every block in kept { block.source.contains(region) }
-  [winner] = kept else return []
-  landing = winner.move().apply(region.span)
+  landing = kept[0].move().apply(region.span)
   proof winner_lands(kept, landing, region)
   [landing]
 }
@@ -138,7 +137,7 @@ proof fn judged_alike_without_the_rest(
   require are_contenders(nearby, blocks, region.sequence, region.span)
   require every block in nearby { not is_beaten(block, nearby, region.sequence, region.span) }
   require every block in nearby { block.source.sequence == region.sequence }
-  require is_thinned(kept, nearby, region.span, :two_moves)
+  require are_untied(kept, nearby, region.span)
   claim judge_alike(kept, blocks, region)
 
   contenders_judge_alike(nearby, blocks, region)
@@ -147,7 +146,7 @@ proof fn judged_alike_without_the_rest(
       is_mapped(kept, region.sequence, base, spot) == is_mapped(nearby, region.sequence, base, spot)
     }
   } by {
-    two_of_a_tie_are_enough(kept, nearby, region, base, spot)
+    a_tie_maps_nothing(kept, nearby, region, base, spot)
   }
 }
 
@@ -156,22 +155,22 @@ proof fn contenders_judge_alike(nearby: [Block], blocks: [Block], region: Region
   claim judge_alike(nearby, blocks, region)
 }
 
-proof fn two_of_a_tie_are_enough(
-  kept: [Block],
-  nearby: [Block],
-  region: Region,
-  base: Int,
-  spot: Spot,
-) {
+proof fn a_tie_maps_nothing(kept: [Block], nearby: [Block], region: Region, base: Int, spot: Spot) {
   require every block in nearby { not is_beaten(block, nearby, region.sequence, region.span) }
   require every block in nearby { block.source.sequence == region.sequence }
-  require is_thinned(kept, nearby, region.span, :two_moves), region.span.has(base)
+  require are_untied(kept, nearby, region.span), region.span.has(base)
   claim is_mapped(kept, region.sequence, base, spot)
     == is_mapped(nearby, region.sequence, base, spot)
 }
 
 proof fn winner_lands(blocks: [Block], landing: Landing, region: Region) {
-  require blocks.size == 1, blocks[0].source.contains(region)
+  require blocks.size > 0
+  require every block in blocks {
+    block.source.contains(region)
+      and block.move() == blocks[0].move()
+      and block.score == blocks[0].score
+  }
+
   require landing.region.sequence == blocks[0].target.sequence,
     landing.is_flipped == blocks[0].is_flipped
   require landing.region.span.length() == region.span.length()

@@ -4,14 +4,14 @@
 //
 // A block has no say in a span if:
 // 1. It misses the span, or a better block covers all of it (`unbeaten`).
-// 2. It covers the span, and earlier blocks that do too already say all that it would (`thin_out`).
+// 2. It covers the span, and so does an earlier block that agrees with it (`thin_out`).
 // 3. Better blocks, between them, cover each base that's wanted (`cover_wanted`).
 //
 // Two differences between the modules matter.
-// - How much of a tie they need. `settle` gives every destination, for the bases that a feature is
-//   on. Any number of blocks may then tie over a span, so it needs the third rule to be rid of them
-//   where they lose. In `arrivals` a tie marks nothing, so two destinations are enough, and the
-//   first two rules leave so few blocks that it doesn't need the third.
+// - What they do with a tie. `settle` gives every destination, for the bases that a feature is on.
+//   Any number of blocks may then tie over a span, so it needs the third rule to be rid of them
+//   where they lose. In `arrivals` a tie marks nothing, so one that covers the span is dropped,
+//   with every block that's no better (`could_win`), and the third rule isn't needed.
 // - Where they cut. `arrivals` cuts at the middle one of the blocks' ends, which leaves half of
 //   them on each side. `settle` cuts at the middle base. That's no quicker, but its cuts can show
 //   in the order of a tie's destinations, so moving them would change what's printed. Stretches
@@ -70,51 +70,54 @@ pub spec fn are_contenders(nearby: [Block], blocks: [Block], sequence: Str, span
   }
 }
 
-// How much of a tie a caller needs.
-pub type Enough = every_move | two_moves
+// Of the blocks that cover the span, keeps just the first with each move. The blocks should be
+// unbeaten, since this doesn't look at scores. They stay in the same order.
+fn thin_out(take blocks: List<Block>, span: Span) -> List<Block> {
+  claim is_thinned(result, old blocks, span)
 
-// Of the blocks that cover the span, keeps just the first with each move, until there are enough.
-// The blocks should be unbeaten, since this doesn't look at scores. They stay in the same order.
-pub fn thin_out(take blocks: List<Block>, span: Span, enough: Enough) -> List<Block> {
-  claim is_thinned(result, old blocks, span, enough)
-  claim if enough == :two_moves and (every block in result { block.source.span.contains(span) }) {
-    result.size <= 1 or (result.size == 2 and result[0].move() != result[1].move())
-  }
-
-  // This is the usual case, and needs no new list.
-  if blocks.count(block => block.source.span.contains(span)) <= 1 { return blocks }
-
-  var kept = List<Block>(), moves = Set<Move>()
-  for at, block in take blocks {
-    invariant every move: Move { moves.has(move) == has_move(kept, span, move) }
-    invariant is_thinned(kept, (old blocks)[..at], span, enough)
-    invariant if enough == :two_moves { moves.size <= 2 }
-    invariant if moves.size >= 2 { has_tie(kept, span) }
-    invariant if (every each in kept { each.source.span.contains(span) }) {
-      kept.size == moves.size and if kept.size >= 2 { kept[0].move() != kept[1].move() }
-    }
-
-    has_enough = enough == :two_moves and moves.size == 2
-    if not block.source.span.contains(span) or (not has_enough and moves.add(block.move())) {
-      kept.push(block)
-    }
-  }
-
+  var kept = blocks, moves = Set<Move>()
+  kept.retain(block => not block.source.span.contains(span) or moves.add(block.move()))
   kept
 }
 
 // `kept` is some of the blocks. Each of the others covers the span, and so does a kept one that
-// agrees with it, or else two that disagree with each other, if that's enough.
-pub spec fn is_thinned(kept: [Block], blocks: [Block], span: Span, enough: Enough) -> Bool {
+// agrees with it.
+spec fn is_thinned(kept: [Block], blocks: [Block], span: Span) -> Bool {
   (every block in kept { blocks.has(block) }) and every block in blocks {
-    kept.has(block)
-      or (block.source.span.contains(span)
-        and (has_move(kept, span, block.move()) or (enough == :two_moves and has_tie(kept, span))))
+    kept.has(block) or (block.source.span.contains(span) and has_move(kept, span, block.move()))
   }
 }
 
 spec fn has_move(blocks: [Block], span: Span, move: Move) -> Bool {
   any block in blocks { block.source.span.contains(span) and block.move() == move }
+}
+
+// Of some unbeaten blocks, keeps those that could still win a base of the span outright. A tie that
+// covers the span leaves only the better ones, whichever of its blocks came first.
+pub fn could_win(take blocks: List<Block>, span: Span) -> List<Block> {
+  claim are_untied(result, old blocks, span)
+
+  // This is the usual case, and needs no new list.
+  if blocks.count(block => block.source.span.contains(span)) <= 1 { return blocks }
+
+  first =
+    blocks.first_where(block => block.source.span.contains(span)) else panic("there are several")
+  move = first.move()
+  if blocks.any(block => block.source.span.contains(span) and block.move() != move) {
+    blocks.filter(block => block.score > first.score)
+  } else {
+    thin_out(blocks, span)
+  }
+}
+
+// If a tie covers the span, `kept` has just the better blocks. Otherwise they're only thinned out.
+pub spec fn are_untied(kept: [Block], blocks: [Block], span: Span) -> Bool {
+  if not has_tie(blocks, span) { return is_thinned(kept, blocks, span) }
+  any tied in blocks {
+    tied.source.span.contains(span) and every block: Block {
+      kept.has(block) == (blocks.has(block) and block.score > tied.score)
+    }
+  }
 }
 
 spec fn has_tie(blocks: [Block], span: Span) -> Bool {
@@ -151,7 +154,7 @@ pub fn still_in_play(
   if cover_wanted(better, Region { sequence, span }, wanted) {
     better
   } else {
-    thin_out(nearby, span, :every_move)
+    thin_out(nearby, span)
   }
 }
 
