@@ -89,7 +89,12 @@ fn arrivals(region: Region, blocks: [Block], view: Region) -> List<Landing> {
   spec before = nearby
   kept = could_win(nearby, region.span)
   proof judged_alike_without_the_rest(kept, before, blocks, region)
-  if not kept.any(block => block.target.overlaps(view)) { return [] }
+
+  // Only what a block does in this region counts, or the work would depend on which of the blocks
+  // that agree was kept.
+  if not kept.any(block => search.origin(view, block) is some(part) and part.overlaps(region)) {
+    return []
+  }
 
   ends = ends_inside(region.span, kept).sorted()
   if ends.get(ends.size / 2) is some(middle) {
@@ -113,8 +118,14 @@ fn ends_inside(span: Span, blocks: [Block]) -> List<Position> {
     }
   }
 
-  ends = blocks.map(block => block.source.span.start) + blocks.map(block => block.source.span.end)
-  ends.filter(end => span.start < end < span.end)
+  var ends = List<Position>()
+  for block in blocks {
+    for end in [block.source.span.start, block.source.span.end] {
+      if span.start < end < span.end { ends.push(end) }
+    }
+  }
+
+  ends
 }
 
 // ## Lemmas

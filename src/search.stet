@@ -82,12 +82,13 @@ spec fn lands_in(view: Region, block: Block, base: Int) -> Bool {
 }
 
 // Returns the part of the block's source that lands in the view.
-fn origin(view: Region, block: Block) -> Region? {
+pub fn origin(view: Region, block: Block) -> Region? {
   claim every base: Int {
     lands_in(view, block, base) == (result is some(part) and part.has(block.source.sequence, base))
   }
 
-  block.inverse().move().apply(try block.target.intersection(view)).region
+  landed = try block.target.intersection(view)
+  block.inverse().move().apply(landed).region
 }
 
 // `merged` holds the regions and the short gaps between them, and nothing else.
