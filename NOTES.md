@@ -16,6 +16,8 @@ None.
 10. A name is printed the same way wherever it appears. Whatever a server calls a feature, its BED line has exactly six fields.
 11. A server that only makes me wait gives the same output as one that doesn't.
 12. Apart from ties, time grows in step with what the servers send and the pieces that result.
+13. Beside a tied repeat, a figure is quick in whatever order the blocks come.
+14. The order of a tie's destinations stays as it is, even where another would be quicker.
 
 ## Other rules that a user would notice
 
